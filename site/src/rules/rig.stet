@@ -1,0 +1,77 @@
+// The two cars, their rope and their water. Where the cars are and what's in the tank depend only
+// on how far the rope has run, and not on how fast, so this file knows nothing about forces.
+import ./track { Step, steps }
+
+pub type Liters = Int where 0 <= it <= 9_999
+
+// How far down the line a trip stands, as a percentage of the track's length. So a trip is always
+// on the track, however that's reshaped.
+pub type Place = Int where 1 <= it <= 99
+
+// A lever beside the rails, which knocks water out of the tank as it passes.
+pub data Trip { place: Place, liters: Liters }
+
+// How many steps the cars have traveled when the tank strikes this trip.
+pub fn Trip.step(self) -> Step {
+  claim result * 100 == @place * steps
+
+  @place * steps / 100
+}
+
+pub type Rig {
+  pub readonly piano_at: Step,
+  pub readonly tank_at: Step,
+  pub readonly loaded: Liters,
+  pub readonly aboard: Liters,
+  pub readonly dumped: Liters,
+}
+  // The rope runs from one car up to the pulley and down to the other, and its length is fixed.
+  claim (steps - @piano_at) + (steps - @tank_at) == steps
+  // No water is made or lost.
+  claim @aboard + @dumped == @loaded
+
+pub fn Rig.new(loaded: Liters) -> Rig {
+  Rig { piano_at: 0, tank_at: steps, loaded, aboard: loaded, dumped: 0 }
+}
+
+// Runs one step of rope over the pulley. A trip can't take more water than there is.
+fn Rig.advance(edit self, trips: [Trip]) {
+  proved require @piano_at < steps
+
+  traveled = @piano_at + 1
+  @piano_at += 1
+  @tank_at -= 1
+  @dumped = min(@loaded, liters_asked(trips, traveled))
+  @aboard = @loaded - @dumped
+}
+
+fn liters_asked(trips: [Trip], traveled: Int) -> Int {
+  trips.sum(trip => if trip.step() <= traveled { Int(trip.liters) } else { 0 })
+}
+
+// The rig at every step from the valley to the summit, if nothing were to stop it.
+pub fn journey(loaded: Liters, trips: [Trip]) -> List<Rig> {
+  claim result.size == steps + 1
+
+  // The piano has always climbed just as far as the tank has descended.
+  claim every traveled, rig in result {
+    rig.piano_at == traveled and steps - rig.tank_at == traveled
+  }
+
+  claim every rig in result { rig.aboard + rig.dumped == loaded }
+
+  // Each trip that the tank has reached has had its water, until the tank runs dry.
+  claim every traveled, rig in result {
+    rig.dumped
+      == min(loaded, trips.sum(trip => if trip.step() <= traveled { Int(trip.liters) } else { 0 }))
+  }
+
+  var rig = Rig(loaded)
+  var rigs: List<Rig> = [rig]
+  for _ in 0..steps {
+    rig.advance(trips)
+    rigs.push(rig)
+  }
+
+  rigs
+}
