@@ -1,0 +1,38 @@
+// Turns places on the mountain into places in the picture, whose unit is a decimeter.
+import ../rules/curve { Point }
+import ../rules/mountain { Site, post_count }
+import ../rules/track
+
+pub const width = 1200.0
+pub const height = 640.0
+
+const units_per_meter = 10.0
+const valley = Spot { x: 105.0, y: 560.0 }
+
+// A place in a picture, measured from its top left corner.
+pub data Spot { x: F64, y: F64 }
+
+pub fn Spot.plus(self, x: F64, y: F64) -> Spot { Spot { x: @x + x, y: @y + y } }
+
+pub fn Spot.translation(self) -> Text { "translate({@x.to_fixed(1)} {@y.to_fixed(1)})" }
+
+pub fn spot(point: Point) -> Spot {
+  valley.plus(point.x * units_per_meter, -point.y * units_per_meter)
+}
+
+// The ground is level beyond each station.
+pub fn on_ground(site: Site, x: F64) -> Spot {
+  spot(Point { x, y: site.ground_at((x / track.width).clamp(0.0, 1.0)) })
+}
+
+pub fn post_top(post: Int, decimeters: Int) -> Spot {
+  spot(Point {
+    x: track.width * F64(post + 1) / F64(post_count + 1),
+    y: mountain.meters(decimeters),
+  })
+}
+
+// The `points` of a polyline or a polygon.
+pub fn outline(spots: [Spot]) -> Text {
+  spots.map(it => "{it.x.to_fixed(1)},{it.y.to_fixed(1)}").join(" ")
+}
