@@ -1,5 +1,6 @@
 @import "stet/look";
 @import "./styles/layout.css";
+@import "./styles/panel.css";
 @import "./styles/scene.css";
 
 @palette { color: #b8382b; gray: warm }

@@ -1,11 +1,13 @@
 // Piano to the Summit: a puzzle about a railway that's driven by the weight of water.
 import widgets/tabs
+import ./commands
+import ./panel/panel { Panel }
 import ./rules/mountain { Mountain }
 import ./scene/scene { Scene }
 import ./state/workshop
 
 view Page() {
-  <div class="page">
+  <div class="page" on.keydown={commands.press(event)}>
     <header class="masthead">
       <h1>"Piano " <i>"to the"</i> " Summit"</h1>
       <tabs.Tabs
@@ -27,6 +29,7 @@ view Page() {
           </hgroup>
           <Scene/>
         </div>
+        <Panel/>
       </tabs.Panel>
     </main>
   </div>

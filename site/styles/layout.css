@@ -21,6 +21,8 @@ h2 { font-family: var(--font-heading); }
 }
 .game > * { grid-column: 1; margin: 0; }
 
+.sheet { border: 1px solid var(--rule); border-radius: 0.75rem; background: var(--sheet); }
+
 .stage { position: relative; overflow: hidden; border-radius: 0.75rem; background: var(--sky-high); }
 .brief { position: absolute; top: 1.1rem; left: 1.4rem; width: 40%; color: var(--sky-ink); pointer-events: none; }
 .brief h2 { font-size: 2rem; line-height: 1.15; }

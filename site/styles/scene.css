@@ -14,7 +14,7 @@
   --timber: #e0b483; --cutting: #8f8aa6; --rail: #15131f;
 }
 
-.scene { display: block; width: 100%; user-select: none; -webkit-user-select: none; }
+.scene { display: block; width: 100%; touch-action: none; user-select: none; -webkit-user-select: none; }
 .scene text { text-anchor: middle; font-weight: 700; }
 
 .sky-high { stop-color: var(--sky-high); }
@@ -62,3 +62,20 @@
 .lacquer { fill: #1a1718; stroke: #fff8; stroke-width: 1.5; paint-order: stroke; }
 .ivory { fill: #fffaf0; }
 .ebony { stroke: #1a1718; stroke-width: 3.5; stroke-dasharray: 2 2 2 4 2 2 2 2 2 4; }
+
+.handle { outline: none; }
+.handle text { fill: #22201f; stroke: #fffaf0; stroke-width: 5; stroke-linejoin: round; paint-order: stroke; font-size: 17px; }
+.halo { fill: #fff; opacity: 0; }
+.handle:is(:hover, .held) .halo { opacity: 0.4; }
+.handle:focus-visible .halo { opacity: 0.7; stroke: #22201f; stroke-width: 3; }
+.post { cursor: ns-resize; }
+.post .knob { fill: #fffaf0; stroke: #22201f; stroke-width: 2; }
+.post .arrows { fill: #22201f; }
+.post .travel { fill: none; stroke: #fff; stroke-width: 2; opacity: 0.4; }
+.post text { opacity: 0; pointer-events: none; }
+.post:is(:hover, :focus-visible, .held) :is(text, .travel) { opacity: 1; }
+
+/* On a phone the picture is small, so what has to be touched or read is drawn larger. */
+@media (max-width: 44rem) {
+  .handle :is(.knob, .arrows, text) { scale: 1.7; }
+}

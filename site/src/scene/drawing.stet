@@ -1,7 +1,8 @@
 // Turns places on the mountain into places in the picture, whose unit is a decimeter.
 import ../rules/curve { Point }
 import ../rules/mountain { Site, post_count }
-import ../rules/track
+import ../rules/rig { Trip }
+import ../rules/track { Track }
 
 pub const width = 1200.0
 pub const height = 640.0
@@ -35,4 +36,14 @@ pub fn post_top(post: Int, decimeters: Int) -> Spot {
 // The `points` of a polyline or a polygon.
 pub fn outline(spots: [Spot]) -> Text {
   spots.map(it => "{it.x.to_fixed(1)},{it.y.to_fixed(1)}").join(" ")
+}
+
+// The height of a post whose top is drawn here.
+pub fn decimeters_at(top: Spot) -> Int { (valley.y - top.y).round().to_int_clamped() }
+
+// A trip's badge hangs below the rails, where it's clear of the posts' handles.
+pub const trip_stem = 46.0
+
+pub fn trip_badge(line: Track, trip: Trip) -> Spot {
+  spot(line.points[track.steps - trip.step()]).plus(0.0, trip_stem)
 }

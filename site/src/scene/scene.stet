@@ -1,7 +1,9 @@
 // The picture of the mountain, from back to front.
+import ../rules/mountain { post_count }
 import ../state/workshop
 import ./cars
 import ./drawing
+import ./handles
 import ./railway
 import ./scenery
 
@@ -15,6 +17,10 @@ pub view Scene() {
     viewBox="0 0 {drawing.width} {drawing.height}"
     role="group"
     aria-label="The railway"
+    on.pointerdown={handles.press(event)}
+    on.pointermove={if handles.is_dragging(event) { handles.drag(event) }}
+    on.pointerup={if handles.is_dragging(event) { workshop.finish_gesture() }}
+    on.pointercancel={if handles.is_dragging(event) { workshop.cancel_drag() }}
   >
     <scenery.Sky/>
     <scenery.Peaks/>
@@ -25,6 +31,7 @@ pub view Scene() {
     <scenery.Foreground chosen={workshop.chosen}/>
     <railway.Line site={@site} track={@track}/>
     <railway.Rope track={@track} rig={@rig}/>
+    for index in 0..post_count { <handles.PostHandle index={index}/> }
     <cars.TankCar track={@track} rig={@rig} capacity={@site.tank}/>
     <cars.PianoCar track={@track} rig={@rig} is_grand={@site.piano.ends_with("grand")}/>
   </svg>

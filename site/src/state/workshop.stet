@@ -1,16 +1,76 @@
 // The mountain that's open, and the plan that's being made for it.
+import extra/undo
 import ../rules/mountain { Mountain }
-import ../rules/plan { Plan }
+import ../rules/plan { Change, Plan, PostIndex }
 import ../rules/rig
+
+pub type Handle = post(PostIndex) | trip(Size)
+
+// A handle that a pointer is dragging. The offset is from the pointer to the handle's middle.
+pub data Grip { handle: Handle, pointer: Int, offset_x: F64, offset_y: F64 }
 
 pub var chosen = Mountain.meadow
 pub var draft = Plan.first(Mountain.meadow.site())
+pub var grip: Grip? = none
+pub var history = undo.History<Plan>.new()
+
+// While a handle or a slider is being dragged, this is the plan from before that began.
+var before_gesture: Plan? = none
 
 pub live site = @chosen.site()
 pub live track = @draft.track(@site)
 pub live journey = rig.journey(@draft.liters, @draft.trips)
 
 pub fn open(next: Mountain) {
+  if next == @chosen { return }
+  finish_gesture()
   @chosen = next
   @draft = Plan.first(@site)
+  @history.clear()
+}
+
+pub fn grab(grip_taken: Grip) {
+  finish_gesture()
+  @grip = grip_taken
+}
+
+// Makes one of a gesture's many changes, which Undo will take back together.
+pub fn adjust(change: Change) {
+  if @before_gesture is none { @before_gesture = @draft }
+  @draft.apply(change, @site)
+}
+
+pub fn finish_gesture() {
+  @grip = none
+  before = @before_gesture.take() else return
+  if before != @draft { @history.record(before) }
+}
+
+pub fn cancel_drag() {
+  if @grip.take() is none { return }
+  @draft = @before_gesture.take() else return
+}
+
+pub fn make(change: Change) {
+  finish_gesture()
+  adjust(change)
+  finish_gesture()
+}
+
+// Replaces the whole plan, as one step that can be undone.
+pub fn adopt(other: Plan) {
+  finish_gesture()
+  @before_gesture = @draft
+  @draft = other
+  finish_gesture()
+}
+
+pub fn step_back() {
+  finish_gesture()
+  @history.undo(edit @draft)
+}
+
+pub fn step_forward() {
+  finish_gesture()
+  @history.redo(edit @draft)
 }

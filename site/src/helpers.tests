@@ -1,0 +1,16 @@
+// Steps that the page's tests share.
+import test_tabs { BrowserTab, css }
+
+pub fn open_mountain(tab: BrowserTab, title: Str) { tab.click(css("[role=tab]", showing: title)) }
+
+pub fn post_height(tab: BrowserTab, post: Int) -> Text? {
+  tab.attribute(css("[aria-label='Post {post}']"), "aria-valuetext")
+}
+
+// Presses at one spot of the picture and moves to another, without letting go.
+pub fn begin_drag(tab: BrowserTab, from: (F64, F64), to: (F64, F64)) {
+  tab.point_at(css(".scene"), from.0, from.1)
+  tab.pointer_down()
+  tab.point_at(css(".scene"), (from.0 + to.0) / 2.0, (from.1 + to.1) / 2.0)
+  tab.point_at(css(".scene"), to.0, to.1)
+}
