@@ -14,3 +14,8 @@ pub fn begin_drag(tab: BrowserTab, from: (F64, F64), to: (F64, F64)) {
   tab.point_at(css(".scene"), (from.0 + to.0) / 2.0, (from.1 + to.1) / 2.0)
   tab.point_at(css(".scene"), to.0, to.1)
 }
+
+pub fn enter(tab: BrowserTab, field: Str, text: Str) {
+  tab.type(field, text)
+  tab.press("tab")
+}

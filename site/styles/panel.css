@@ -7,6 +7,15 @@
 .panel p { margin: 0; }
 .hint { color: var(--muted-foreground); font-size: 0.82rem; }
 
+.panel input[type=range] { width: 100%; min-width: 0; margin: 0; accent-color: var(--water); }
+.tap { display: flex; align-items: center; gap: 0.5rem; }
+.tap button { flex: none; }
+.liters { flex: none; width: 5rem; min-height: 0; height: 1.9rem; }
+.liters input { min-width: 0; min-height: 0; height: 100%; padding-block: 0; text-align: right; font-weight: 600; }
+.trip-row { display: grid; grid-template-columns: 1.8rem auto 1fr 5rem; align-items: center; gap: 0 0.4rem; }
+.trip-row b { justify-self: center; width: 1.3rem; border-radius: 50%; background: #166fb0; color: #fff; text-align: center; line-height: 1.3rem; }
+.trip-distance { padding-right: 0.6rem; text-align: right; }
+
 @media (width > 62rem) {
   .game > .panel { grid-area: 1 / 2 / span 3; }
 }

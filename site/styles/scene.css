@@ -74,6 +74,12 @@
 .post .travel { fill: none; stroke: #fff; stroke-width: 2; opacity: 0.4; }
 .post text { opacity: 0; pointer-events: none; }
 .post:is(:hover, :focus-visible, .held) :is(text, .travel) { opacity: 1; }
+.trip { cursor: ew-resize; }
+.trip .knob { fill: #166fb0; stroke: #fff; stroke-width: 2; }
+.trip text { fill: #fff; stroke: none; }
+.trip .stem { stroke: #fff; stroke-width: 2; }
+.trip .lever { stroke: #166fb0; stroke-width: 5; stroke-linecap: round; transition: rotate 0.15s; }
+.trip.struck .lever { rotate: -80deg; }
 
 /* On a phone the picture is small, so what has to be touched or read is drawn larger. */
 @media (max-width: 44rem) {

@@ -2,10 +2,13 @@
 import icons { Icon }
 import ../rules/plan { Plan }
 import ../state/workshop
+import ./water
 
 pub view Panel() {
   <aside class="panel sheet" aria-label="Controls">
     <TrackControls/>
+    <water.TankControls/>
+    <water.TripControls/>
   </aside>
 }
 

@@ -1,6 +1,7 @@
 // The posts and the trips, which are moved by the pointer or by the arrow keys.
 import ../rules/mountain { post_count }
 import ../rules/plan { PostIndex }
+import ../rules/rig { Trip }
 import ../state/workshop { Grip, Handle }
 import ./drawing { Spot }
 
@@ -90,5 +91,24 @@ pub view PostHandle(index: PostIndex) {
     <circle class="knob" r="11"/>
     <path class="arrows" d="M-4-2l4-5 4 5zM-4 2l4 5 4-5z"/>
     <text y="-32">{@label}</text>
+  </g>
+}
+
+// The panel has sliders for each trip, so its badge is only for the pointer.
+pub view TripHandle(index: Size, trip: Trip, is_struck: Bool) {
+  <g
+    class="handle trip"
+    class.held={workshop.grip?.handle == :trip(index)}
+    class.struck={is_struck}
+    transform={drawing.trip_badge(workshop.track, trip).translation()}
+    aria-hidden="true"
+  >
+    <g transform="translate(0 {-drawing.trip_stem})">
+      <path class="stem" d="M0 0v{drawing.trip_stem}"/>
+      <path class="lever" d="M0 0v-20"/>
+    </g>
+    <circle class="halo" r="24"/>
+    <path class="knob" d="M0-21c5 8 13 14 13 22a13 13 0 0 1-26 0c0-8 8-14 13-22z"/>
+    <text y="7">"{index + 1}"</text>
   </g>
 }

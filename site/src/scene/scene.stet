@@ -31,6 +31,9 @@ pub view Scene() {
     <scenery.Foreground chosen={workshop.chosen}/>
     <railway.Line site={@site} track={@track}/>
     <railway.Rope track={@track} rig={@rig}/>
+    for index, trip in workshop.draft.trips key index {
+      <handles.TripHandle index={index} trip={trip} is_struck={@rig.piano_at >= trip.step()}/>
+    }
     for index in 0..post_count { <handles.PostHandle index={index}/> }
     <cars.TankCar track={@track} rig={@rig} capacity={@site.tank}/>
     <cars.PianoCar track={@track} rig={@rig} is_grand={@site.piano.ends_with("grand")}/>
