@@ -1,0 +1,62 @@
+// How figures are written, and what the foreman says after a run.
+import ./attempt { Attempt, Goal }
+import ./mountain { Site }
+import ./pulls
+
+pub fn meters(distance: F64) -> Text { "{distance.to_fixed(1)} m" }
+
+pub fn speed(centimeters: Int) -> Text {
+  "{centimeters / 100}.{(centimeters % 100).zero_pad(2)} m/s"
+}
+
+pub fn time(seconds: F64) -> Text {
+  tenths = attempt.tenths(seconds)
+  "{tenths / 10}.{tenths % 10} s"
+}
+
+pub fn force(newtons: F64) -> Text { "{newtons.round().to_int_clamped().with_commas()} N" }
+
+pub fn headline(tried: Attempt) -> Text {
+  last = tried.run.last()
+  match tried.run.outcome {
+    :delivered => "Delivered at {speed(last.speed)}"
+    :crashed => "Hit the buffers at {speed(last.speed)}"
+    :stalled if last.rig.piano_at == 0 => "The cars never moved"
+    :stalled => "Stalled after {meters(tried.meters_climbed())}"
+  }
+}
+
+pub fn advice(tried: Attempt, site: Site) -> Text {
+  match tried.run.outcome {
+    :delivered => next_challenge(Goal.all.first_where(goal => not tried.stars.has(goal)))
+    :crashed => "It must arrive below {speed(site.order.speed_limit)}. {crash_remedy(tried)}"
+    :stalled => "{stall_cause(tried, site)} {stall_remedy(tried, site)}"
+  }
+}
+
+table next_challenge(missed: Goal?) -> Str {
+  none         => "Not a scratch, and every goal met. The guests are on their feet."
+  some(:water) => "Now try it with less water. Every liter dumped early does only part of its work."
+  some(:time)  => "Now try it faster. A steep top and a flat bottom give a quick start and a soft stop."
+  some(:cost)  => "Now try it cheaper. Stay near the ground, and remember that digging costs the most."
+}
+
+fn crash_remedy(tried: Attempt) -> Str {
+  if tried.plan.trips.is_empty() {
+    return "Load less water, or add a trip to dump some on the way."
+  }
+
+  if tried.run.last().rig.aboard == 0 { return "Load less water, or dump it sooner." }
+  "Load less water, or dump more of it."
+}
+
+fn stall_cause(tried: Attempt, site: Site) -> Text {
+  there = pulls.of(tried.run.last().rig, tried.track, site.order.piano_kg)
+  "There the piano pulls {force(there.piano)}, and the tank only {force(there.water)}."
+}
+
+fn stall_remedy(tried: Attempt, site: Site) -> Str {
+  if tried.run.last().rig.dumped > 0 { return "Dump later, or dump less." }
+  if tried.plan.liters < site.tank { return "Add water, or steepen the track under the tank." }
+  "The tank is full, so steepen the track under it, or ease the piano's climb."
+}

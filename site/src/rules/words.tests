@@ -1,0 +1,20 @@
+import ./mountain { Mountain }
+import ./plan { Plan }
+import ./rig { Liters, Trip }
+
+expect speed(305) == "3.05 m/s" and time(9.91) == "10.0 s" and force(-1234.6) == "-1,235 N"
+
+fn advice_on(chosen: Mountain, liters: Liters, trips: List<Trip>) -> Text {
+  site = chosen.site()
+  advice(Attempt(Plan { ..Plan.first(site), liters, trips }, site), site)
+}
+
+test "the foreman only suggests what can still be done" {
+  expect advice_on(:knuckle, 700, []).contains("Add water")
+  expect advice_on(:knuckle, 800, []).contains("The tank is full")
+  expect advice_on(:meadow, 500, [Trip { place: 10, liters: 500 }]).contains("Dump later")
+  expect advice_on(:meadow, 500, []).contains("add a trip")
+  expect advice_on(:meadow, 500, [Trip { place: 99, liters: 500 }]).contains("dump it sooner")
+  expect advice_on(:meadow, 500, [Trip { place: 99, liters: 5 }]).contains("dump more")
+  expect advice_on(:meadow, 310, []).contains("faster")
+}
