@@ -2,6 +2,7 @@
 @import "./styles/layout.css";
 @import "./styles/panel.css";
 @import "./styles/scene.css";
+@import "./styles/signs.css";
 
 @palette { color: #b8382b; gray: warm }
 

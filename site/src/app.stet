@@ -3,7 +3,7 @@ import widgets/tabs
 import ./commands
 import ./panel/panel { Panel }
 import ./rules/mountain { Mountain }
-import ./scene/scene { Scene }
+import ./scene/stage { Stage }
 import ./state/workshop
 
 view Page() {
@@ -22,13 +22,7 @@ view Page() {
     </header>
     <main>
       <tabs.Panel id="mountains" class="game">
-        <div class="stage on-{workshop.chosen.name}">
-          <hgroup class="brief">
-            <h2>{workshop.site.title}</h2>
-            <p>{workshop.site.brief}</p>
-          </hgroup>
-          <Scene/>
-        </div>
+        <Stage/>
         <Panel/>
       </tabs.Panel>
     </main>

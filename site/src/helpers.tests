@@ -19,3 +19,13 @@ pub fn enter(tab: BrowserTab, field: Str, text: Str) {
   tab.type(field, text)
   tab.press("tab")
 }
+
+pub fn run_with(tab: BrowserTab, liters: Int) {
+  enter(tab, "Liters in the tank", "{liters}")
+  tab.click("Release the brake")
+  if tab.is_visible("Skip to the end") { tab.click("Skip to the end") }
+}
+
+pub fn verdict(tab: BrowserTab) -> List<Text> { tab.texts(css(".verdict h2")) }
+
+pub fn gauges(tab: BrowserTab) -> List<Text> { tab.texts(css(".gauges dd")) }

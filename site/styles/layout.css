@@ -24,9 +24,34 @@ h2 { font-family: var(--font-heading); }
 .sheet { border: 1px solid var(--rule); border-radius: 0.75rem; background: var(--sheet); }
 
 .stage { position: relative; overflow: hidden; border-radius: 0.75rem; background: var(--sky-high); }
-.brief { position: absolute; top: 1.1rem; left: 1.4rem; width: 40%; color: var(--sky-ink); pointer-events: none; }
+.caption { position: absolute; top: 0.75rem; left: 0.75rem; width: min(47%, 27rem); outline: none; }
+.brief { padding: 0.35rem 0.65rem; color: var(--sky-ink); }
 .brief h2 { font-size: 2rem; line-height: 1.15; }
 .brief p { margin-top: 0.3rem; color: inherit; font-size: 0.95rem; }
+
+.delivered { --tone: var(--good); --flag: #26733f; }
+.stalled { --tone: light-dark(#8f5a00, #f2c14e); --flag: #8f5a00; }
+.crashed { --tone: var(--piano); --flag: #b8382b; }
+
+.verdict { padding: 0.65rem 0.9rem; box-shadow: 0 4px 16px #0002; }
+.verdict h2 { margin: 0; color: var(--tone); font-size: 1.4rem; }
+.verdict h2 small { color: var(--muted-foreground); font-size: 0.7em; font-weight: 400; }
+.verdict p { margin: 0.15rem 0 0; font-size: 0.875rem; line-height: 1.4; }
+.verdict footer { display: flex; align-items: center; justify-content: space-between; margin-top: 0.4rem; }
+.verdict .stars { font-size: 1.6rem; }
+
+.stars { display: inline-flex; gap: 0.1em; }
+svg.star { flex: none; width: 1em; height: 1em; color: var(--muted-foreground); opacity: 0.55; }
+svg.star.earned { color: var(--gold); fill: var(--gold); opacity: 1; }
+
+.gauges {
+  position: absolute; right: 0.75rem; bottom: 0.75rem; display: grid; grid-auto-flow: column;
+  grid-template: auto auto / repeat(3, 5rem); gap: 0.3rem 0.25rem; margin: 0; padding: 0.5rem 0.25rem 0.5rem 0.8rem;
+  border-radius: 0.6rem; background: #14202ad9; color: #fff; line-height: 1.2; pointer-events: none;
+}
+.gauges div { display: block; }
+.gauges dt { color: #c5d2dc; font-size: 0.7rem; }
+.gauges dd { margin: 0; font-size: 0.95rem; font-weight: 700; font-variant-numeric: tabular-nums; }
 
 @media (max-width: 75rem) {
   .masthead { flex-wrap: wrap; justify-content: space-between; padding: 0.5rem 0; }
@@ -40,7 +65,9 @@ h2 { font-family: var(--font-heading); }
 @media (max-width: 44rem) {
   .page { padding-inline: 0.5rem; }
   .masthead h1 { font-size: 1.35rem; }
-  .brief { position: static; width: auto; padding: 0.75rem 0.9rem 0; }
-  .brief h2 { font-size: 1.3rem; }
-  .brief p { font-size: 0.85rem; }
+  .caption { position: static; width: auto; min-height: 8.75rem; padding: 0.5rem 0.5rem 0; }
+  .brief h2 { font-size: 1.6rem; }
+  .verdict h2 { font-size: 1.15rem; }
+  .caption p { font-size: 0.85rem; }
+  .gauges { position: static; grid-template-columns: repeat(3, 1fr); border-radius: 0; }
 }

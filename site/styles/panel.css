@@ -7,7 +7,14 @@
 .panel p { margin: 0; }
 .hint { color: var(--muted-foreground); font-size: 0.82rem; }
 
-.panel input[type=range] { width: 100%; min-width: 0; margin: 0; accent-color: var(--water); }
+.release { height: 2.75rem; margin: 0.25rem 0; font-size: 1.05rem; font-weight: 700; }
+.goals { display: grid; gap: 0.15rem; margin: 0; padding: 0; list-style: none; }
+.goals li { display: flex; align-items: center; gap: 0.45rem; margin: 0; }
+.goals b { margin-left: auto; }
+.goals .met b { color: var(--good); }
+.goals .over b { color: var(--piano); }
+
+.panel input[type=range] { width: 100%; min-width: 0; margin: 0; --primary: var(--water); --primary-text: var(--water); }
 .tap { display: flex; align-items: center; gap: 0.5rem; }
 .tap button { flex: none; }
 .liters { flex: none; width: 5rem; min-height: 0; height: 1.9rem; }

@@ -1,15 +1,70 @@
 // The controls beside the mountain.
 import icons { Icon }
+import ../rules/attempt { Attempt, Goal }
 import ../rules/plan { Plan }
+import ../rules/words
+import ../stars { Star }
+import ../state/playback
 import ../state/workshop
 import ./water
 
 pub view Panel() {
   <aside class="panel sheet" aria-label="Controls">
+    <section>
+      <button class="primary release" on.click={workshop.release_or_skip()}>
+        <Icon name={if playback.is_playing { icons.skip_forward } else { icons.play }}/>
+        if playback.is_playing { "Skip to the end" } else { "Release the brake" }
+      </button>
+      <Goals/>
+    </section>
     <TrackControls/>
     <water.TankControls/>
     <water.TripControls/>
   </aside>
+}
+
+// The last run, if it delivered the piano and the plan hasn't been changed since.
+fn delivery_by_draft() -> Attempt? {
+  ended = try playback.finished
+  if ended.plan == workshop.draft and ended.run.outcome == :delivered { ended } else { none }
+}
+
+view Goals() {
+  live goals = workshop.site.goals
+  live delivery = delivery_by_draft()
+  live stars: List<Goal> = @delivery?.stars else []
+  live time = @delivery.map(it => words.time(it.run.last().seconds)) else "–"
+  live francs = workshop.draft.francs(workshop.site)
+
+  <p>"Reach the platform below " <b>{words.speed(workshop.site.order.speed_limit)}</b> "."</p>
+  <ul class="goals" aria-label="Goals for stars">
+    <GoalRow
+      goal="Load at most {@goals.liters} L"
+      yours="{workshop.draft.liters} L"
+      is_earned={@stars.has(:water)}
+      is_over={workshop.draft.liters > @goals.liters}
+    />
+    <GoalRow
+      goal="Arrive within {@goals.seconds} s"
+      yours={@time}
+      is_earned={@stars.has(:time)}
+      is_over={@delivery is not none and not @stars.has(:time)}
+    />
+    <GoalRow
+      goal="Spend at most {@goals.francs} fr"
+      yours="{@francs} fr"
+      is_earned={@stars.has(:cost)}
+      is_over={@francs > @goals.francs}
+    />
+  </ul>
+}
+
+view GoalRow(goal: Str, yours: Str, is_earned: Bool, is_over: Bool) {
+  <li class.met={is_earned} class.over={is_over}>
+    <Star is_earned={is_earned}/>
+    <span>{goal}</span>
+    <b>{yours}</b>
+  </li>
 }
 
 view TrackControls() {
@@ -18,7 +73,7 @@ view TrackControls() {
   <section>
     <header>
       <h3>"Track"</h3>
-      <span class="track-length">"{workshop.track.length.to_fixed(1)} m"</span>
+      <span class="track-length">{words.meters(workshop.track.length)}</span>
       <button
         class="ghost icon small"
         aria-label="Undo"
@@ -39,6 +94,8 @@ view TrackControls() {
         "Start over"
       </button>
     </header>
-    <p class="hint">"Drag the white posts up and down."</p>
+    <p class="hint">
+      "Drag the white posts up and down. Trestles cost francs, and digging costs more."
+    </p>
   </section>
 }

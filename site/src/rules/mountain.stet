@@ -56,11 +56,11 @@ fn post(low: Height, start: Height, high: Height) -> Post { Post { low, start, h
 
 const meadow = Site {
   title: "Cowbell Meadow",
-  brief: "A gentle start. Pour in enough water to outweigh the piano, and not much more.",
+  brief: "There's no motor: fill the upper car with just enough water to haul it up, and release the brake.",
   ground: [0, 17, 38, 58, 75, 92, 112, 133, 150, 167, 188, 208, 225, 242, 262, 283, 300],
   posts: [
-    post(-10, 38, 110), post(10, 75, 150), post(40, 113, 190), post(80, 150, 230),
-    post(120, 188, 270), post(160, 225, 300), post(190, 263, 320),
+    post(-10, 37, 110), post(10, 75, 150), post(40, 113, 190), post(80, 150, 230),
+    post(120, 188, 270), post(160, 225, 300), post(190, 262, 320),
   ],
   piano: "cottage upright",
   order: Order { piano_kg: 200, speed_limit: 350 },

@@ -1,19 +1,23 @@
 // The picture of the mountain, from back to front.
 import ../rules/mountain { post_count }
+import ../state/playback
 import ../state/workshop
 import ./cars
 import ./drawing
 import ./handles
 import ./railway
 import ./scenery
+import ./signs
 
 pub view Scene() {
   live site = workshop.site
   live track = workshop.track
-  live rig = workshop.journey[0]
+  live rig = workshop.frame.rig
+  live outcome = if playback.has_ended { playback.ride?.run.outcome } else { none }
 
   <svg
     class="scene"
+    class.wrecked={@outcome == :crashed}
     viewBox="0 0 {drawing.width} {drawing.height}"
     role="group"
     aria-label="The railway"
@@ -26,9 +30,13 @@ pub view Scene() {
     <scenery.Peaks/>
     <scenery.Pines site={@site}/>
     <railway.Trestle track={@track}/>
-    <scenery.Hotel site={@site} is_lit={false}/>
+    <scenery.Hotel site={@site} is_lit={@outcome == :delivered}/>
     <scenery.Ground site={@site}/>
     <scenery.Foreground chosen={workshop.chosen}/>
+    <signs.SpeedSign site={@site}/>
+    if playback.finished is some(ended) and not playback.is_playing {
+      <signs.EndFlag ended={ended}/>
+    }
     <railway.Line site={@site} track={@track}/>
     <railway.Rope track={@track} rig={@rig}/>
     for index, trip in workshop.draft.trips key index {
@@ -37,5 +45,21 @@ pub view Scene() {
     for index in 0..post_count { <handles.PostHandle index={index}/> }
     <cars.TankCar track={@track} rig={@rig} capacity={@site.tank}/>
     <cars.PianoCar track={@track} rig={@rig} is_grand={@site.piano.ends_with("grand")}/>
+    <Splashes traveled={@rig.piano_at}/>
+    if @outcome is some(outcome) {
+      <signs.Flourish from={drawing.spot(@track.points[@rig.piano_at])} outcome={outcome}/>
+    }
   </svg>
+}
+
+view Splashes(traveled: Int) {
+  for index, trip in workshop.draft.trips key index {
+    (before, after) = (workshop.journey[trip.step() - 1], workshop.journey[trip.step()])
+    if traveled >= trip.step() and after.dumped > before.dumped {
+      <signs.Splash
+        from={drawing.spot(workshop.track.points[after.tank_at])}
+        liters={after.dumped - before.dumped}
+      />
+    }
+  }
 }

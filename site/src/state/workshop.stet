@@ -1,8 +1,11 @@
 // The mountain that's open, and the plan that's being made for it.
 import extra/undo
+import ../rules/attempt { Attempt }
 import ../rules/mountain { Mountain }
 import ../rules/plan { Change, Plan, PostIndex }
 import ../rules/rig
+import ../rules/run { Frame }
+import ./playback
 
 pub type Handle = post(PostIndex) | trip(Size)
 
@@ -20,6 +23,7 @@ var before_gesture: Plan? = none
 pub live site = @chosen.site()
 pub live track = @draft.track(@site)
 pub live journey = rig.journey(@draft.liters, @draft.trips)
+pub live frame = playback.frame else Frame { rig: @journey[0], speed: 0, seconds: 0.0 }
 
 pub fn open(next: Mountain) {
   if next == @chosen { return }
@@ -27,6 +31,18 @@ pub fn open(next: Mountain) {
   @chosen = next
   @draft = Plan.first(@site)
   @history.clear()
+  playback.forget()
+}
+
+pub fn release_or_skip() {
+  if playback.is_playing { return playback.finish() }
+  finish_gesture()
+  playback.start(Attempt(@draft, @site))
+}
+
+// The cars can't stay on a run that was made for some other plan.
+fn rewind_if_changed() {
+  if playback.ride is some(ride) and ride.plan != @draft { playback.rewind() }
 }
 
 pub fn grab(grip_taken: Grip) {
@@ -38,6 +54,7 @@ pub fn grab(grip_taken: Grip) {
 pub fn adjust(change: Change) {
   if @before_gesture is none { @before_gesture = @draft }
   @draft.apply(change, @site)
+  rewind_if_changed()
 }
 
 pub fn finish_gesture() {
@@ -62,15 +79,18 @@ pub fn adopt(other: Plan) {
   finish_gesture()
   @before_gesture = @draft
   @draft = other
+  rewind_if_changed()
   finish_gesture()
 }
 
 pub fn step_back() {
   finish_gesture()
   @history.undo(edit @draft)
+  rewind_if_changed()
 }
 
 pub fn step_forward() {
   finish_gesture()
   @history.redo(edit @draft)
+  rewind_if_changed()
 }

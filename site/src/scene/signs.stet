@@ -1,0 +1,70 @@
+// What the picture says about a run: the marked speed, the splashes and where it ended.
+import ../rules/attempt { Attempt }
+import ../rules/mountain { Site }
+import ../rules/run { Outcome }
+import ./drawing { Spot }
+
+pub view SpeedSign(site: Site) {
+  <g class="speed-sign" transform={drawing.on_ground(site, 93.5).plus(0.0, 44.0).translation()}>
+    <path d="M0 0v46"/>
+    <circle r="24"/>
+    <text class="limit" y="3">{(F64(site.order.speed_limit) / 100.0).to_fixed(1)}</text>
+    <text y="14">"m/s"</text>
+  </g>
+}
+
+pub view Splash(from: Spot, liters: Int) {
+  <g class="splash" transform={from.translation()}>
+    for i in 0..18 {
+      <circle
+        cy="-20"
+        r={3 + i % 4}
+        style.--drift="{i * 37 % 110 - 80}px"
+        style.animation-delay="{i * 22}ms"
+      />
+    }
+    <text x="54" y={drawing.trip_stem + 7.0}>"−{liters} L"</text>
+  </g>
+}
+
+table flag_text(outcome: Outcome) -> Str {
+  :delivered => "Bravo!"
+  :stalled   => "Stalled"
+  :crashed   => "Crash!"
+}
+
+pub view EndFlag(ended: Attempt) {
+  live place = drawing.spot(ended.track.points[ended.run.last().rig.piano_at])
+
+  <g class="end-flag {ended.run.outcome.name}" transform={@place.translation()}>
+    <path class="pole" d="M0 0v-92"/>
+    <rect x="-44" y="-120" width="88" height="30" rx="6"/>
+    <text y="-99">{flag_text(ended.run.outcome)}</text>
+  </g>
+}
+
+// Notes rise from a piano that has arrived, and keys fly from one that has crashed.
+pub view Flourish(from: Spot, outcome: Outcome) {
+  <g transform={from.translation()}>
+    for i in 0..12 {
+      drift = i * 53 % 240 - 90
+      if outcome == :delivered {
+        <path
+          class="note"
+          d="M0-50v-22l12 5v6l-9-4v16a6 5 0 1 1-3-4z"
+          style.--drift="{drift}px"
+          style.animation-delay="{i * 260}ms"
+        />
+      } else if outcome == :crashed {
+        <rect
+          class="loose-key"
+          y="-40"
+          width="5"
+          height="15"
+          style.--drift="{drift}px"
+          style.--lift="{-30 - i * 29 % 80}px"
+        />
+      }
+    }
+  </g>
+}

@@ -1,0 +1,62 @@
+// The picture, with the words and the gauges that are laid over it.
+import ../rules/attempt { Attempt }
+import ../rules/track { steps }
+import ../rules/words
+import ../stars { Stars }
+import ../state/playback
+import ../state/workshop
+import ./scene { Scene }
+
+pub view Stage() {
+  <div class="stage on-{workshop.chosen.name}">
+    <div class="caption" role="status" tabindex="-1">
+      if playback.finished is some(ended) and not playback.is_playing {
+        <Verdict ended={ended}/>
+      } else {
+        <hgroup class="brief">
+          <h2>{workshop.site.title}</h2>
+          <p>
+            "The hotel has ordered a {workshop.site.order.piano_kg} kg {workshop.site.piano}. {workshop.site.brief}"
+          </p>
+        </hgroup>
+      }
+    </div>
+    <Scene/>
+    <Gauges/>
+  </div>
+}
+
+view Verdict(ended: Attempt) {
+  live is_delivered = ended.run.outcome == :delivered
+
+  <div class="verdict sheet {ended.run.outcome.name}">
+    <h2>
+      if not playback.has_ended { <small>"Last run: "</small> }
+      {words.headline(ended)}
+    </h2>
+    <p>{words.advice(ended, workshop.site)}</p>
+    if @is_delivered {
+      <footer>
+        <Stars count={ended.stars.size}/>
+        if workshop.chosen.next() is some(next) {
+          <button class="small" on.click={workshop.open(next)}>"On to {next.site().title}"</button>
+        }
+      </footer>
+    }
+  </div>
+}
+
+view Gauges() {
+  live now = workshop.frame
+
+  <dl class="gauges">
+    <div><dt>"Speed"</dt><dd>{words.speed(@now.speed)}</dd></div>
+    <div><dt>"Time"</dt><dd>{words.time(@now.seconds)}</dd></div>
+    <div><dt>"Piano up"</dt><dd>{words.meters(workshop.track.meters(@now.rig.piano_at))}</dd></div>
+    <div>
+      <dt>"Tank down"</dt><dd>{words.meters(workshop.track.meters(steps - @now.rig.tank_at))}</dd>
+    </div>
+    <div><dt>"Aboard"</dt><dd>"{@now.rig.aboard} L"</dd></div>
+    <div><dt>"Dumped"</dt><dd>"{@now.rig.dumped} L"</dd></div>
+  </dl>
+}

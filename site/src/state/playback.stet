@@ -1,0 +1,63 @@
+// Plays a run back. The whole run is worked out before the cars move, so its outcome can't depend
+// on the frame rate or on whether it's watched.
+import ../rules/attempt { Attempt }
+
+// Runs are shown faster than life, and a crawl is hurried further so that nobody has to sit it out.
+const usual_rate = 3.0
+const longest_showing_seconds = 11.0
+
+// The run that the cars are on or have just ended. It's none while they wait at their stations.
+pub var ride: Attempt? = none
+pub var is_playing = false
+
+// The last run that reached its end. It's kept while the plan is changed, to compare with.
+pub var finished: Attempt? = none
+
+var clock = 0.0
+
+pub live frame = @ride.map(it => it.run.frame_at(@clock))
+pub live has_ended = @ride is not none and not @is_playing
+
+pub fn start(take attempt: Attempt) {
+  @ride = attempt
+  @clock = 0.0
+  @is_playing = true
+}
+
+pub fn finish() {
+  if not @is_playing { return }
+  attempt = @ride else return
+  @clock = attempt.run.last().seconds
+  @is_playing = false
+  @finished = attempt
+}
+
+// Sends the cars back to their stations. A run that's cut short counts for nothing.
+pub fn rewind() {
+  @ride = none
+  @is_playing = false
+}
+
+pub fn forget() {
+  rewind()
+  @finished = none
+}
+
+task play {
+  run while @is_playing
+
+  var last_frame = await Window.next_frame()
+  loop {
+    now = await Window.next_frame()
+
+    // A hidden tab gets no frames, so a long gap counts as a short one.
+    advance(min(now - last_frame, 250.0) / 1000.0)
+    last_frame = now
+  }
+}
+
+fn advance(real_seconds: F64) {
+  duration = @ride.map(it => it.run.last().seconds) else return
+  @clock += real_seconds * max(usual_rate, duration / longest_showing_seconds)
+  if @clock >= duration { finish() }
+}

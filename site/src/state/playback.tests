@@ -1,0 +1,80 @@
+// The figures here come from a separate model, which stepped through time and not along the track.
+import test_tabs { css, open_tab, wait }
+import ../helpers { enter, gauges, open_mountain, run_with, verdict }
+
+with test_tabs
+
+test "water that only matches the piano never moves it" {
+  tab = open_tab("/")
+  tab.click("Release the brake")
+  wait(1s)
+  expect verdict(tab) == ["The cars never moved"]
+  expect gauges(tab) == ["0.00 m/s", "0.0 s", "0.0 m", "0.0 m", "200 L", "0 L"]
+}
+
+test "one liter is the difference between a delivery and a wreck" {
+  tab = open_tab("/")
+  expect tab.texts(css(".speed-sign .limit")) == ["3.5"]
+  run_with(tab, 316)
+  expect verdict(tab) == ["Delivered at 3.49 m/s"] and tab.count(css(".hotel.lit")) == 1
+  expect tab.texts(css(".goals .met span")) == ["Load at most 320 L", "Spend at most 800 fr"]
+  expect tab.texts(css(".goals .over span")) == ["Arrive within 30 s"]
+  expect tab.name_of(css(".verdict .stars")) == "2 of 3 stars"
+
+  run_with(tab, 317)
+  expect verdict(tab) == ["Hit the buffers at 3.52 m/s"] and tab.count(css(".wrecked")) == 1
+  expect tab.count(css(".hotel.lit, .goals .met, .verdict .stars")) == 0
+}
+
+test "a stall is marked where it happened, and a trip dumps only what's aboard" {
+  tab = open_tab("/")
+  tab.click("Add a trip")
+  enter(tab, "Liters for trip 1", "500")
+  run_with(tab, 400)
+  expect verdict(tab) == ["Stalled after 65.3 m"]
+  expect gauges(tab)[2..] == ["65.3 m", "65.3 m", "0 L", "400 L"]
+  expect tab.texts(css(".splash text")) == ["−400 L"]
+  expect tab.attribute(css(".piano-car"), "transform") == "translate(722.7 349.2)"
+  expect tab.attribute(css(".end-flag"), "transform") == "translate(722.7 349.2)"
+  expect tab.attribute(css(".tank-car"), "transform") == "translate(367.2 470.4)"
+}
+
+test "all through a run, the distances match and the water adds up" {
+  tab = open_tab("/")
+  tab.set_frame_rate(each(5, 30))
+  tab.click("Add a trip")
+  enter(tab, "Liters in the tank", "330")
+  tab.click("Release the brake")
+  var distances = Set<Text>()
+  for _ in 0..24 {
+    wait(500ms)
+    shown = gauges(tab)
+    distances.add(shown[2])
+    expect shown[2] == shown[3]
+    expect shown[4..] == ["330 L", "0 L"] or shown[4..] == ["280 L", "50 L"]
+  }
+
+  expect distances.size > 20 and gauges(tab)[2..] == ["93.0 m", "93.0 m", "280 L", "50 L"]
+}
+
+test "a change in the middle of a run calls it off" {
+  tab = open_tab("/")
+  enter(tab, "Liters in the tank", "310")
+  tab.press("r")
+  wait(2s)
+  expect gauges(tab)[2] != "0.0 m"
+  tab.click(
+    each("One liter more", "Undo", "Start over", "Add a trip", css("[role=tab]", showing: "Lake"))
+  )
+  wait(20s)
+  expect verdict(tab) == [] and gauges(tab)[2] == "0.0 m" and tab.is_visible("Release the brake")
+}
+
+test "a changed plan keeps the last verdict to learn from, but not its stars" {
+  tab = open_tab("/")
+  run_with(tab, 316)
+  tab.click("One liter more")
+  expect verdict(tab) == ["Last run: Delivered at 3.49 m/s"] and tab.count(css(".goals .met")) == 0
+  tab.click("On to Mirror Lake")
+  expect verdict(tab) == [] and tab.texts(css(".brief h2")) == ["Mirror Lake"]
+}
