@@ -3,6 +3,7 @@
 @import "./styles/panel.css";
 @import "./styles/scene.css";
 @import "./styles/signs.css";
+@import "./styles/graphs.css";
 
 @palette { color: #b8382b; gray: warm }
 

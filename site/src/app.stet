@@ -1,6 +1,7 @@
 // Piano to the Summit: a puzzle about a railway that's driven by the weight of water.
 import widgets/tabs
 import ./commands
+import ./graphs/graphs { Graphs }
 import ./panel/panel { Panel }
 import ./rules/mountain { Mountain }
 import ./scene/stage { Stage }
@@ -24,6 +25,7 @@ view Page() {
       <tabs.Panel id="mountains" class="game">
         <Stage/>
         <Panel/>
+        <Graphs/>
       </tabs.Panel>
     </main>
   </div>

@@ -7,6 +7,7 @@
 .end-flag rect { fill: var(--flag); stroke: #fff; stroke-width: 2; }
 .end-flag text { fill: #fff; font-size: 18px; }
 
+.ghosts { opacity: 0.55; }
 .car, .splash, .note, .loose-key { pointer-events: none; }
 .splash text { fill: #fff; stroke: #166fb0; stroke-width: 5; stroke-linejoin: round; paint-order: stroke; font-size: 17px; }
 
@@ -17,13 +18,13 @@
 .loose-key:nth-child(3n) { fill: #22201f; }
 
 .piano, .loose-key { transform-box: fill-box; transform-origin: center; }
-.wrecked .piano { translate: 112px -8px; rotate: 515deg; }
+.wrecked .cars .piano { translate: 112px -8px; rotate: 515deg; }
 
 @media (prefers-reduced-motion: no-preference) {
   .splash circle { animation: pour 0.8s ease-in; }
   .note { animation: rise 3s ease-out 3; }
   .loose-key { animation: scatter 1.3s ease-out; }
-  .wrecked .piano { animation: tumble 0.9s linear; }
+  .wrecked .cars .piano { animation: tumble 0.9s linear; }
   .wrecked .hotel { animation: shudder 0.12s 0.9s 3; }
 }
 

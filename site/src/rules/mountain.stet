@@ -2,6 +2,7 @@
 import ./curve
 import ./rig { Liters }
 import ./run { Order }
+import ./track
 
 // The player shapes the track by this many posts, evenly spaced between the two stations.
 pub const post_count = 7
@@ -44,6 +45,9 @@ pub fn Mountain.site(self) -> Site {
 pub fn Mountain.next(self) -> Mountain? { Mountain.all.get(Int(self) + 1) }
 
 pub fn meters(height: Int) -> F64 { F64(height) / 10.0 }
+
+// How far a post is from the valley station, in meters on the map.
+pub fn post_x(index: Int) -> F64 { track.width * F64(index + 1) / F64(post_count + 1) }
 
 pub fn Site.summit(self) -> Height { @ground[16] }
 

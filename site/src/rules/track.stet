@@ -58,3 +58,8 @@ pub fn Track.slope_above(self, step: Step) -> Slope {
 
 // The slope that a descending car meets next. In the valley, it's the one that it came in on.
 pub fn Track.slope_below(self, step: Step) -> Slope { @slope_above(max(step - 1, 0)) }
+
+// The first step that's at least this far from the valley on the map, or else the summit.
+pub fn Track.step_at(self, x: F64) -> Step {
+  min(@points.partition_point(point => point.x < x), steps)
+}

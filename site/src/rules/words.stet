@@ -14,7 +14,7 @@ pub fn time(seconds: F64) -> Text {
   "{tenths / 10}.{tenths % 10} s"
 }
 
-pub fn force(newtons: F64) -> Text { "{newtons.round().to_int_clamped().with_commas()} N" }
+pub fn force(newtons: F64) -> Text { "{(newtons / 1000.0).to_fixed(2)} kN" }
 
 pub fn headline(tried: Attempt) -> Text {
   last = tried.run.last()

@@ -2,7 +2,7 @@ import ./mountain { Mountain }
 import ./plan { Plan }
 import ./rig { Liters, Trip }
 
-expect speed(305) == "3.05 m/s" and time(9.91) == "10.0 s" and force(-1234.6) == "-1,235 N"
+expect speed(305) == "3.05 m/s" and time(9.91) == "10.0 s" and force(-1234.6) == "-1.23 kN"
 
 fn advice_on(chosen: Mountain, liters: Liters, trips: List<Trip>) -> Text {
   site = chosen.site()

@@ -27,16 +27,15 @@ pub fn on_ground(site: Site, x: F64) -> Spot {
 }
 
 pub fn post_top(post: Int, decimeters: Int) -> Spot {
-  spot(Point {
-    x: track.width * F64(post + 1) / F64(post_count + 1),
-    y: mountain.meters(decimeters),
-  })
+  spot(Point { x: mountain.post_x(post), y: mountain.meters(decimeters) })
 }
 
 // The `points` of a polyline or a polygon.
 pub fn outline(spots: [Spot]) -> Text {
   spots.map(it => "{it.x.to_fixed(1)},{it.y.to_fixed(1)}").join(" ")
 }
+
+pub fn meters_across(place: Spot) -> F64 { (place.x - valley.x) / units_per_meter }
 
 // The height of a post whose top is drawn here.
 pub fn decimeters_at(top: Spot) -> Int { (valley.y - top.y).round().to_int_clamped() }

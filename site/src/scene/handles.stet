@@ -1,7 +1,9 @@
 // The posts and the trips, which are moved by the pointer or by the arrow keys.
+import ../arrow_keys
 import ../rules/mountain { post_count }
 import ../rules/plan { PostIndex }
 import ../rules/rig { Trip }
+import ../rules/track { steps }
 import ../state/workshop { Grip, Handle }
 import ./drawing { Spot }
 
@@ -50,21 +52,8 @@ pub fn drag(event: PointerEvent) {
 }
 
 fn place_at(badge: Spot) -> Int {
-  points = workshop.track.points
-  step = points.partition_point(point => drawing.spot(point).x < badge.x)
-  100 - (100.0 * F64(step) / F64(points.size - 1)).round().to_int_clamped()
-}
-
-// How far an arrow key moves a handle, where up and right are positive.
-fn nudge(event: KeyEvent) -> Int? {
-  direction = match event.key {
-    "ArrowUp" | "ArrowRight" => 1
-    "ArrowDown" | "ArrowLeft" => -1
-    else => return none
-  }
-
-  event.prevent_default()
-  if event.shift { direction * 10 } else { direction }
+  traveled = steps - workshop.track.step_at(drawing.meters_across(badge))
+  (traveled * 100 + steps / 2) / steps
 }
 
 pub view PostHandle(index: PostIndex) {
@@ -84,7 +73,9 @@ pub view PostHandle(index: PostIndex) {
     aria-valuemax={@limits.high}
     aria-valuenow={@height}
     aria-valuetext={@label}
-    on.keydown={if nudge(event) is some(rise) { workshop.make(:move_post(index, @height + rise)) }}
+    on.keydown={
+      if arrow_keys.nudge(event) is some(rise) { workshop.make(:move_post(index, @height + rise)) }
+    }
   >
     <path class="travel" d="M-5 {@height - @limits.high}h10m-5 0V{@height - @limits.low}m-5 0h10"/>
     <circle class="halo" r="24"/>

@@ -1,6 +1,8 @@
 // The picture of the mountain, from back to front.
 import ../rules/mountain { post_count }
+import ../rules/rig { Rig }
 import ../state/playback
+import ../state/probe
 import ../state/workshop
 import ./cars
 import ./drawing
@@ -13,11 +15,10 @@ pub view Scene() {
   live site = workshop.site
   live track = workshop.track
   live rig = workshop.frame.rig
-  live outcome = if playback.has_ended { playback.ride?.run.outcome } else { none }
 
   <svg
     class="scene"
-    class.wrecked={@outcome == :crashed}
+    class.wrecked={playback.outcome == :crashed}
     viewBox="0 0 {drawing.width} {drawing.height}"
     role="group"
     aria-label="The railway"
@@ -30,7 +31,7 @@ pub view Scene() {
     <scenery.Peaks/>
     <scenery.Pines site={@site}/>
     <railway.Trestle track={@track}/>
-    <scenery.Hotel site={@site} is_lit={@outcome == :delivered}/>
+    <scenery.Hotel site={@site} is_lit={playback.outcome == :delivered}/>
     <scenery.Ground site={@site}/>
     <scenery.Foreground chosen={workshop.chosen}/>
     <signs.SpeedSign site={@site}/>
@@ -43,13 +44,22 @@ pub view Scene() {
       <handles.TripHandle index={index} trip={trip} is_struck={@rig.piano_at >= trip.step()}/>
     }
     for index in 0..post_count { <handles.PostHandle index={index}/> }
-    <cars.TankCar track={@track} rig={@rig} capacity={@site.tank}/>
-    <cars.PianoCar track={@track} rig={@rig} is_grand={@site.piano.ends_with("grand")}/>
+    if probe.step is some(step) { <g class="ghosts"><Cars rig={workshop.journey[step]}/></g> }
+    <g class="cars"><Cars rig={@rig}/></g>
     <Splashes traveled={@rig.piano_at}/>
-    if @outcome is some(outcome) {
+    if playback.outcome is some(outcome) {
       <signs.Flourish from={drawing.spot(@track.points[@rig.piano_at])} outcome={outcome}/>
     }
   </svg>
+}
+
+view Cars(rig: Rig) {
+  <cars.TankCar track={workshop.track} rig={rig} capacity={workshop.site.tank}/>
+  <cars.PianoCar
+    track={workshop.track}
+    rig={rig}
+    is_grand={workshop.site.piano.ends_with("grand")}
+  />
 }
 
 view Splashes(traveled: Int) {

@@ -17,6 +17,7 @@ var clock = 0.0
 
 pub live frame = @ride.map(it => it.run.frame_at(@clock))
 pub live has_ended = @ride is not none and not @is_playing
+pub live outcome = if @has_ended { @ride?.run.outcome } else { none }
 
 pub fn start(take attempt: Attempt) {
   @ride = attempt

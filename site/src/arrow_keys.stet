@@ -1,0 +1,11 @@
+// How far an arrow key moves something, where up and right are positive. The page doesn't scroll.
+pub fn nudge(event: KeyEvent) -> Int? {
+  direction = match event.key {
+    "ArrowUp" | "ArrowRight" => 1
+    "ArrowDown" | "ArrowLeft" => -1
+    else => return none
+  }
+
+  event.prevent_default()
+  if event.shift { direction * 10 } else { direction }
+}

@@ -1,0 +1,72 @@
+// The figures here come from a separate model of Mirror Lake's first track, which is 97.97 m long.
+import test_tabs { BrowserTab, css, open_tab }
+import ../helpers { begin_drag, enter, open_mountain, run_with }
+
+with test_tabs
+
+// Reads a line back in the graph's own units, by the labels on its axis.
+fn read_line(tab: BrowserTab, graph: Str, line: Str) -> List<F64> {
+  ticks = tab.texts(css("{graph} .up")).filter_map(it => it.to_float())
+  points = tab.attribute(css("{graph} {line}"), "points") else panic("there's no such line")
+  heights = points.split(' ').list().filter_map(point => (try point.cut(',').1).to_float())
+  heights.map(y => ticks[0] + (150.0 - y) / 138.0 * (ticks[ticks.size - 1] - ticks[0]))
+}
+
+fn lake_with_trip() -> BrowserTab {
+  tab = open_tab("/")
+  open_mountain(tab, "Mirror Lake")
+  tab.click("Add a trip")
+  enter(tab, "Liters in the tank", "500")
+  tab
+}
+
+test "both pulls are forecast before a run, with the trip counted in" {
+  tab = lake_with_trip()
+  water = read_line(tab, ".pull-graph", ".water .forecast")
+  piano = read_line(tab, ".pull-graph", ".load .forecast")
+  expect water[100].is_near(8.36, 0.01) and piano[100].is_near(1.933, 0.01)
+  expect water[400].is_near(1.907, 0.01) and piano[400].is_near(7.228, 0.01)
+  expect tab.texts(css(".key")) == ["Tank 7.83 kN", "Piano 1.37 kN", "This run –"]
+}
+
+test "a crash is graphed over the limit, and kept to compare with the next run" {
+  tab = lake_with_trip()
+  run_with(tab, 500)
+  expect read_line(tab, ".speed-graph", ".trace")[500].is_near(6.06, 0.02)
+  expect tab.texts(css(".speed-graph .up")) == ["0", "5", "10", "15"]
+  expect tab.attribute(css(".speed-graph .limit"), "y1") == "122.4"
+  expect tab.texts(css(".pull-graph .ending")) == ["hit the buffers"]
+
+  tab.click("One liter less")
+  expect read_line(tab, ".speed-graph", ".trace") == [] and tab.count(css(".ending")) == 0
+  expect read_line(tab, ".speed-graph", "polyline.earlier")[500].is_near(6.06, 0.02)
+}
+
+test "the lines stop where the piano stalled" {
+  tab = open_tab("/")
+  open_mountain(tab, "Mirror Lake")
+  run_with(tab, 280)
+  expect read_line(tab, ".pull-graph", ".water .trace").size == 482
+  expect read_line(tab, ".speed-graph", ".trace")[481..] == [0.0]
+  expect tab.attribute(css(".pull-graph .ending.stalled"), "transform") == "translate(409.2 0)"
+}
+
+test "the keys and the pointer read a graph, and show both cars at that moment" {
+  tab = lake_with_trip()
+  for _ in 0..2 { tab.press_in(css(".pull-graph .plot"), "shift+right") }
+  expect tab.texts(css(".pull-graph .key b")) == ["8.36 kN", "1.93 kN"]
+  piano_spot = tab.attribute(css(".ghosts .piano-car"), "transform")
+
+  tab.point_at(css(".pull-graph .plot"), 346.0, 80.0)
+  expect tab.texts(css(".pull-graph .key b")) == ["1.91 kN", "7.23 kN"]
+  expect tab.attribute(css(".ghosts .tank-car"), "transform") == piano_spot
+  tab.hover("Release the brake")
+  expect tab.count(css(".ghosts")) == 0
+}
+
+test "holding a post shows where the tank will be as the piano passes it" {
+  tab = open_tab("/")
+  begin_drag(tab, (215.0, 523.0), (215.0, 523.0))
+  expect tab.attribute(css(".ghosts .piano-car"), "transform") == "translate(216.0 522.6)"
+  expect tab.attribute(css(".ghosts .tank-car"), "transform") == "translate(874.3 298.2)"
+}
