@@ -14,6 +14,8 @@ h2 { font-family: var(--font-heading); }
   border: 1px solid transparent; border-radius: 0.5rem; font-size: 0.82rem;
 }
 .masthead [role=tab][aria-selected=true] { background: var(--sheet); border-color: var(--rule); box-shadow: none; }
+.progress { display: flex; align-items: center; gap: 0.2rem; }
+.tick svg { display: block; width: 1em; height: 1em; color: var(--good); stroke-width: 4; }
 
 .game {
   display: grid; grid-template-columns: minmax(0, 1fr) 20rem; grid-template-rows: auto auto 1fr;

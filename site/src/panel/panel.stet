@@ -5,6 +5,7 @@ import ../rules/plan { Plan }
 import ../rules/words
 import ../stars { Star }
 import ../state/playback
+import ../state/saved
 import ../state/workshop
 import ./water
 
@@ -16,6 +17,15 @@ pub view Panel() {
         if playback.is_playing { "Skip to the end" } else { "Release the brake" }
       </button>
       <Goals/>
+      if saved.best(workshop.chosen) is some(best) {
+        <button
+          class="small"
+          disabled={best.plan == workshop.draft}
+          on.click={workshop.adopt(best.plan)}
+        >
+          "Go back to my best plan"
+        </button>
+      }
     </section>
     <TrackControls/>
     <water.TankControls/>

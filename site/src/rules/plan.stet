@@ -1,4 +1,5 @@
 // All that the player decides: the posts' heights, the water and the trips.
+import json { Json }
 import ./curve
 import ./mountain { Height, Site, post_count }
 import ./rig { Liters, Place, Trip }
@@ -12,6 +13,7 @@ const cutting_francs = 10.0
 pub type PostIndex = Int where 0 <= it < post_count
 
 pub data Plan { heights: [Height; post_count], liters: Liters, trips: List<Trip> }
+pub Plan is Json
 
 // The numbers here may be anything, since they come straight from the pointer and the fields.
 pub type Change =

@@ -1,5 +1,6 @@
 // The two cars, their rope and their water. Where the cars are and what's in the tank depend only
 // on how far the rope has run, and not on how fast, so this file knows nothing about forces.
+import json { Json }
 import ./track { Step, steps }
 
 pub type Liters = Int where 0 <= it <= 9_999
@@ -10,6 +11,7 @@ pub type Place = Int where 1 <= it <= 99
 
 // A lever beside the rails, which knocks water out of the tank as it passes.
 pub data Trip { place: Place, liters: Liters }
+pub Trip is Json
 
 // How many steps the cars have traveled when the tank strikes this trip.
 pub fn Trip.step(self) -> Step {

@@ -1,6 +1,7 @@
 // Plays a run back. The whole run is worked out before the cars move, so its outcome can't depend
 // on the frame rate or on whether it's watched.
 import ../rules/attempt { Attempt }
+import ./workshop
 
 // Runs are shown faster than life, and a crawl is hurried further so that nobody has to sit it out.
 const usual_rate = 3.0
@@ -31,6 +32,7 @@ pub fn finish() {
   @clock = attempt.run.last().seconds
   @is_playing = false
   @finished = attempt
+  workshop.count_run(attempt)
 }
 
 // Sends the cars back to their stations. A run that's cut short counts for nothing.

@@ -6,14 +6,15 @@ import ../rules/plan { Change, Plan, PostIndex }
 import ../rules/rig
 import ../rules/run { Frame }
 import ./playback
+import ./saved
 
 pub type Handle = post(PostIndex) | trip(Size)
 
 // A handle that a pointer is dragging. The offset is from the pointer to the handle's middle.
 pub data Grip { handle: Handle, pointer: Int, offset_x: F64, offset_y: F64 }
 
-pub var chosen = Mountain.meadow
-pub var draft = Plan.first(Mountain.meadow.site())
+pub var chosen = saved.last_mountain()
+pub var draft = saved.draft(saved.last_mountain())
 pub var grip: Grip? = none
 pub var history = undo.History<Plan>.new()
 
@@ -29,9 +30,10 @@ pub fn open(next: Mountain) {
   if next == @chosen { return }
   finish_gesture()
   @chosen = next
-  @draft = Plan.first(@site)
+  @draft = saved.draft(next)
   @history.clear()
   playback.forget()
+  saved.keep_mountain(next)
 }
 
 pub fn release_or_skip() {
@@ -40,9 +42,16 @@ pub fn release_or_skip() {
   playback.start(Attempt(@draft, @site))
 }
 
+pub fn count_run(ended: Attempt) { saved.keep_if_best(@chosen, ended) }
+
 // The cars can't stay on a run that was made for some other plan.
 fn rewind_if_changed() {
   if playback.ride is some(ride) and ride.plan != @draft { playback.rewind() }
+}
+
+fn settle() {
+  rewind_if_changed()
+  saved.keep_draft(@chosen, @draft)
 }
 
 pub fn grab(grip_taken: Grip) {
@@ -60,7 +69,9 @@ pub fn adjust(change: Change) {
 pub fn finish_gesture() {
   @grip = none
   before = @before_gesture.take() else return
-  if before != @draft { @history.record(before) }
+  if before == @draft { return }
+  @history.record(before)
+  settle()
 }
 
 pub fn cancel_drag() {
@@ -79,18 +90,15 @@ pub fn adopt(other: Plan) {
   finish_gesture()
   @before_gesture = @draft
   @draft = other
-  rewind_if_changed()
   finish_gesture()
 }
 
 pub fn step_back() {
   finish_gesture()
-  @history.undo(edit @draft)
-  rewind_if_changed()
+  if @history.undo(edit @draft) { settle() }
 }
 
 pub fn step_forward() {
   finish_gesture()
-  @history.redo(edit @draft)
-  rewind_if_changed()
+  if @history.redo(edit @draft) { settle() }
 }

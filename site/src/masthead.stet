@@ -1,0 +1,34 @@
+// The title, and a tab for each mountain with the best that's been done there.
+import icons { Icon }
+import widgets/tabs
+import ./rules/mountain { Mountain }
+import ./stars { Stars }
+import ./state/saved
+import ./state/workshop
+
+pub view Masthead() {
+  <header class="masthead">
+    <h1>"Piano " <i>"to the"</i> " Summit"</h1>
+    <tabs.Tabs
+      id="mountains"
+      aria-label="Mountains"
+      items={Mountain.all}
+      selected={workshop.chosen}
+      on.select={workshop.open(value)}
+    >
+      view label(item) { <MountainLabel item={item}/> }
+    </tabs.Tabs>
+  </header>
+}
+
+view MountainLabel(item: Mountain) {
+  live best = saved.best(item)
+
+  <span>{item.site().title}</span>
+  <span class="progress">
+    if @best is not none {
+      <span class="tick" role="img" aria-label="delivered"><Icon name={icons.check}/></span>
+    }
+    <Stars count={@best?.stars else 0}/>
+  </span>
+}

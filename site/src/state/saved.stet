@@ -1,0 +1,31 @@
+// What the browser keeps between visits. Plans and bests are filed under their mountain's name.
+import storage
+import ../rules/attempt { Attempt }
+import ../rules/mountain { Mountain }
+import ../rules/plan { Plan }
+import ../rules/record { Best }
+
+live last_opened = storage.slot<Text>("mountain", "")
+live drafts = storage.slot("drafts", Map<Text, Plan>())
+live bests = storage.slot("bests", Map<Text, Best>())
+
+pub fn last_mountain() -> Mountain { Mountain.from_name(@last_opened.value) else :meadow }
+
+pub fn keep_mountain(opened: Mountain) { @last_opened.set(opened.name) }
+
+// What's saved may have been written by hand, so a plan that doesn't fit its site is passed over.
+pub fn draft(on: Mountain) -> Plan {
+  if @drafts.value.get(on.name) is some(found) and found.fits(on.site()) { return found }
+  Plan.first(on.site())
+}
+
+pub fn keep_draft(on: Mountain, plan: Plan) { @drafts.change(it => it[on.name] = copy plan) }
+
+pub fn best(on: Mountain) -> Best? {
+  found = try @bests.value.get(on.name)
+  if found.plan.fits(on.site()) { found } else { none }
+}
+
+pub fn keep_if_best(on: Mountain, tried: Attempt) {
+  @bests.change(it => record.keep_best(edit it, on.name, tried))
+}

@@ -1,0 +1,72 @@
+import test_tabs { BrowserTab, css, open_blank_tab, open_tab, wait }
+import ../helpers { enter, open_mountain, post_height, run_with }
+
+with test_tabs
+
+fn stars_shown(tab: BrowserTab) -> Int { tab.count(css("[role=tab] .star.earned")) }
+
+test "each mountain keeps its own plan, through a reload" {
+  tab = open_tab("/")
+  enter(tab, "Liters in the tank", "123")
+  open_mountain(tab, "Mirror Lake")
+  for _ in 0..2 { tab.press_in(css("[aria-label='Post 4']"), "shift+up") }
+  tab.click("Undo")
+  tab.reload()
+  expect post_height(tab, 4) == "9.8 m" and tab.value("Liters in the tank") == "280"
+  open_mountain(tab, "Cowbell Meadow")
+  expect post_height(tab, 4) == "15.0 m" and tab.value("Liters in the tank") == "123"
+}
+
+test "only a delivery is recorded, and a later crash doesn't undo it" {
+  tab = open_tab("/")
+  run_with(tab, 400)
+  expect tab.count(css(".tick")) == 0
+  run_with(tab, 310)
+  run_with(tab, 400)
+  tab.reload()
+  expect tab.count(css(".tick")) == 1 and stars_shown(tab) == 2
+  tab.click("Go back to my best plan")
+  expect tab.value("Liters in the tank") == "310"
+}
+
+test "a run that's left partway earns nothing, on either mountain" {
+  tab = open_tab("/")
+  enter(tab, "Liters in the tank", "310")
+  tab.click("Release the brake")
+  wait(1s)
+  open_mountain(tab, "Mirror Lake")
+  wait(20s)
+  expect stars_shown(tab) == 0
+}
+
+test "two tabs that play at once keep each other's stars" {
+  (first, second) = (open_tab("/"), open_tab("/"))
+  open_mountain(second, "Mirror Lake")
+  for (tab, liters) in [(first, "310"), (second, "350")] {
+    tab.set_frame_rate(5)
+    enter(tab, "Liters in the tank", liters)
+    tab.click("Release the brake")
+  }
+
+  wait(13s)
+  expect stars_shown(first) == 4 and stars_shown(second) == 4
+  expect first.value("Liters in the tank") == "310"
+}
+
+test "a saved plan that's damaged, or too big for its tank, is passed over" {
+  tab = open_blank_tab()
+  too_big = `{"meadow":{"heights":[37,75,113,150,188,225,262],"liters":501,"trips":[]}}`
+  tab.store(:local, "drafts", each("[oops", too_big))
+  tab.visit("/")
+  expect tab.value("Liters in the tank") == "200"
+  tab.store(:local, "drafts", too_big.replace("501", "500"))
+  tab.reload()
+  expect tab.value("Liters in the tank") == "500"
+}
+
+test "the game can still be played when nothing can be saved" {
+  tab = open_tab("/")
+  tab.set_storage_full(true)
+  run_with(tab, 310)
+  expect tab.is_visible("Delivered at 3.28 m/s")
+}
