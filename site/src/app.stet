@@ -2,6 +2,7 @@
 import widgets/tabs
 import ./commands
 import ./graphs/graphs { Graphs }
+import ./logbook { Logbook }
 import ./masthead { Masthead }
 import ./panel/panel { Panel }
 import ./scene/stage { Stage }
@@ -14,6 +15,7 @@ view Page() {
         <Stage/>
         <Panel/>
         <Graphs/>
+        <Logbook/>
       </tabs.Panel>
     </main>
   </div>

@@ -55,6 +55,10 @@ svg.star.earned { color: var(--gold); fill: var(--gold); opacity: 1; }
 .gauges dt { color: #c5d2dc; font-size: 0.7rem; }
 .gauges dd { margin: 0; font-size: 0.95rem; font-weight: 700; font-variant-numeric: tabular-nums; }
 
+.logbook { padding: 0.6rem 0.85rem; font-size: 0.875rem; }
+.logbook h3 { margin: 0 0 0.25rem; font-family: var(--font-heading); font-size: 1.15rem; }
+.logbook p { margin: 0; }
+
 @media (max-width: 75rem) {
   .masthead { flex-wrap: wrap; justify-content: space-between; padding: 0.5rem 0; }
   .masthead [role=tablist] { order: 1; flex-basis: 100%; }

@@ -6,6 +6,7 @@ import ../rules/plan { Change, Plan, PostIndex }
 import ../rules/rig
 import ../rules/run { Frame }
 import ./playback
+import ./runs
 import ./saved
 
 pub type Handle = post(PostIndex) | trip(Size)
@@ -42,7 +43,10 @@ pub fn release_or_skip() {
   playback.start(Attempt(@draft, @site))
 }
 
-pub fn count_run(ended: Attempt) { saved.keep_if_best(@chosen, ended) }
+pub fn count_run(ended: Attempt) {
+  runs.add(@chosen, ended)
+  saved.keep_if_best(@chosen, ended)
+}
 
 // The cars can't stay on a run that was made for some other plan.
 fn rewind_if_changed() {

@@ -1,0 +1,18 @@
+// The runs that have been finished on this visit, newest first.
+import ../rules/attempt { Attempt }
+import ../rules/mountain { Mountain }
+
+const most_kept = 12
+
+pub data Logged { number: Int, tried: Attempt }
+
+var by_mountain = Map<Mountain, List<Logged>>()
+
+pub fn made_on(site: Mountain) -> List<Logged> { @by_mountain.get(site) else [] }
+
+pub fn add(site: Mountain, tried: Attempt) {
+  var logged = made_on(site)
+  logged.insert(0, Logged { number: (logged.first()?.number else 0) + 1, tried })
+  logged.truncate(most_kept)
+  @by_mountain[site] = logged
+}
