@@ -11,3 +11,11 @@ test "each mountain opens with the piano in the valley and the tank at its own s
   expect tab.attribute(css(".piano-car"), "transform") == "translate(105.0 560.0)"
   expect tab.attribute(css(".tank-car"), "transform") == "translate(985.0 140.0)"
 }
+
+test "the sound stays off once it's turned off" {
+  tab = open_tab("/")
+  tab.click("Turn the sound off")
+  tab.reload()
+  tab.click("Turn the sound on")
+  expect tab.is_visible("Turn the sound off")
+}

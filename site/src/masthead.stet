@@ -2,6 +2,7 @@
 import icons { Icon }
 import widgets/tabs
 import ./rules/mountain { Mountain }
+import ./sound/speaker
 import ./stars { Stars }
 import ./state/saved
 import ./state/workshop
@@ -18,6 +19,15 @@ pub view Masthead() {
     >
       view label(item) { <MountainLabel item={item}/> }
     </tabs.Tabs>
+    <div class="tools">
+      <button
+        class="ghost icon"
+        aria-label={if speaker.is_on { "Turn the sound off" } else { "Turn the sound on" }}
+        on.click={speaker.toggle()}
+      >
+        <Icon name={if speaker.is_on { icons.volume_2 } else { icons.volume_x }}/>
+      </button>
+    </div>
   </header>
 }
 

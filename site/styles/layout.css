@@ -14,6 +14,7 @@ h2 { font-family: var(--font-heading); }
   border: 1px solid transparent; border-radius: 0.5rem; font-size: 0.82rem;
 }
 .masthead [role=tab][aria-selected=true] { background: var(--sheet); border-color: var(--rule); box-shadow: none; }
+.tools { display: flex; align-items: center; }
 .progress { display: flex; align-items: center; gap: 0.2rem; }
 .tick svg { display: block; width: 1em; height: 1em; color: var(--good); stroke-width: 4; }
 

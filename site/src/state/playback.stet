@@ -1,6 +1,8 @@
 // Plays a run back. The whole run is worked out before the cars move, so its outcome can't depend
 // on the frame rate or on whether it's watched.
 import ../rules/attempt { Attempt }
+import ../sound/speaker
+import ../sound/tunes
 import ./workshop
 
 // Runs are shown faster than life, and a crawl is hurried further so that nobody has to sit it out.
@@ -33,6 +35,7 @@ pub fn finish() {
   @is_playing = false
   @finished = attempt
   workshop.count_run(attempt)
+  speaker.play_quickly(tunes.flourish(attempt.run.outcome))
 }
 
 // Sends the cars back to their stations. A run that's cut short counts for nothing.
@@ -61,6 +64,9 @@ task play {
 
 fn advance(real_seconds: F64) {
   duration = @ride.map(it => it.run.last().seconds) else return
+  from = workshop.frame.rig.piano_at
   @clock += real_seconds * max(usual_rate, duration / longest_showing_seconds)
+  to = workshop.frame.rig.piano_at
+  for pitch in tunes.struck_between(workshop.chosen, from, to) { speaker.strike(pitch) }
   if @clock >= duration { finish() }
 }
