@@ -1,4 +1,4 @@
-import test_tabs { css, open_tab }
+import test_tabs { css, open_tab, wait }
 
 with test_tabs
 
@@ -18,4 +18,24 @@ test "the sound stays off once it's turned off" {
   tab.reload()
   tab.click("Turn the sound on")
   expect tab.is_visible("Turn the sound off")
+}
+
+test "a hint stays hidden until it's asked for, on each mountain" {
+  tab = open_tab("/")
+  tab.click("Stuck? Ask the foreman")
+  expect tab.has_text(css("details p"), "Load 300 L.")
+  tab.click(css("[role=tab]", showing: "Mirror Lake"))
+  expect not tab.is_visible(css("details p"))
+}
+
+test "the shortcuts wait while the help is open" {
+  tab = open_tab("/")
+  tab.click("How to play")
+  tab.press("r")
+  wait(1s)
+  tab.click("Back to the mountain")
+  expect not tab.is_visible("The cars never moved")
+  tab.press("r")
+  wait(1s)
+  expect tab.is_visible("The cars never moved")
 }

@@ -1,6 +1,7 @@
 // The title, and a tab for each mountain with the best that's been done there.
 import icons { Icon }
 import widgets/tabs
+import ./help { Help }
 import ./rules/mountain { Mountain }
 import ./sound/speaker
 import ./stars { Stars }
@@ -27,6 +28,7 @@ pub view Masthead() {
       >
         <Icon name={if speaker.is_on { icons.volume_2 } else { icons.volume_x }}/>
       </button>
+      <Help/>
     </div>
   </header>
 }

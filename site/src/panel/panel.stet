@@ -1,6 +1,7 @@
 // The controls beside the mountain.
 import icons { Icon }
 import ../rules/attempt { Attempt, Goal }
+import ../rules/hints
 import ../rules/plan { Plan }
 import ../rules/words
 import ../stars { Star }
@@ -30,6 +31,12 @@ pub view Panel() {
     <TrackControls/>
     <water.TankControls/>
     <water.TripControls/>
+    <section>
+      <details key={workshop.chosen.name}>
+        <summary>"Stuck? Ask the foreman"</summary>
+        <p>{hints.of(workshop.chosen)}</p>
+      </details>
+    </section>
   </aside>
 }
 

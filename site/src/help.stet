@@ -1,0 +1,46 @@
+import icons { Icon }
+import widgets/dialog
+import widgets/shortcuts
+import ./commands
+
+pub view Help() {
+  var is_open = false
+
+  <button class="ghost icon" aria-label="How to play" on.click={@is_open = true}>
+    <Icon name={icons.circle_question_mark}/>
+  </button>
+  if @is_open {
+    <dialog.Dialog class="help" aria-label="How the railway works" on.close={@is_open = false}>
+      <h2 tabindex="-1" autofocus>"How the railway works"</h2>
+      <p>
+        "Two cars share one rope over a pulley at the summit. Fill the upper car with water, " "and as it rolls down it hauls the piano up by just the same distance."
+      </p>
+      <ol>
+        <li>
+          <b>"Shape the track. "</b>
+          "A car pulls harder on a steeper slope. " "Both cars use every slope, so a drop that helps the tank now is a climb for the piano later."
+        </li>
+        <li>
+          <b>"Load the water. "</b>
+          "With too little the piano stalls, and with too much it hits the buffers."
+        </li>
+        <li>
+          <b>"Place trips. "</b> "Each dumps water as the tank passes, and there's no other brake."
+        </li>
+        <li>
+          <b>"Read the pulls. "</b>
+          "The cars gain speed where the graph is shaded blue, and lose it where it's red. " "You want the blue first, and then nearly as much red. Point at a graph to see where both cars are."
+        </li>
+      </ol>
+      <p>
+        "A delivery earns a star for each goal that it meets, and every mountain has a plan that earns all three."
+      </p>
+      <h3>"Keys"</h3>
+      <p>"Tab to a post or a graph, and use the arrow keys. Hold Shift for larger steps."</p>
+      <shortcuts.Sheet commands={commands.all}/>
+      <footer>
+        <button class="primary" on.click={@is_open = false}>"Back to the mountain"</button>
+      </footer>
+    </dialog.Dialog>
+  }
+}
