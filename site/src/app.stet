@@ -1,11 +1,16 @@
 // Piano to the Summit: a puzzle about a railway that's driven by the weight of water.
 import widgets/tabs
+import widgets/toasts
+import widgets/tooltips
 import ./commands
 import ./graphs/graphs { Graphs }
 import ./logbook { Logbook }
 import ./masthead { Masthead }
 import ./panel/panel { Panel }
 import ./scene/stage { Stage }
+import ./state/sharing
+
+task open_shared_plan { sharing.open_link() }
 
 view Page() {
   <div class="page" on.keydown={commands.press(event)}>
@@ -18,5 +23,7 @@ view Page() {
         <Logbook/>
       </tabs.Panel>
     </main>
+    <toasts.ToastList/>
+    <tooltips.Tooltips/>
   </div>
 }

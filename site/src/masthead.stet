@@ -6,6 +6,7 @@ import ./rules/mountain { Mountain }
 import ./sound/speaker
 import ./stars { Stars }
 import ./state/saved
+import ./state/sharing
 import ./state/workshop
 
 pub view Masthead() {
@@ -27,6 +28,14 @@ pub view Masthead() {
         on.click={speaker.toggle()}
       >
         <Icon name={if speaker.is_on { icons.volume_2 } else { icons.volume_x }}/>
+      </button>
+      <button
+        class="ghost icon"
+        aria-label="Copy a link to this railway"
+        data-tip="Copy a link to this railway"
+        on.click={sharing.copy_link()}
+      >
+        <Icon name={icons.link}/>
       </button>
       <Help/>
     </div>

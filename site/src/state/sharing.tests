@@ -1,0 +1,35 @@
+import test_tabs { css, open_tab }
+import ../helpers { enter, open_mountain, run_with }
+
+with test_tabs
+
+test "a friend opens the very plan that was copied" {
+  tab = open_tab("/")
+  open_mountain(tab, "Mirror Lake")
+  tab.click("Add a trip")
+  tab.click("Copy a link to this railway")
+  query = tab.copied()?.cut('?').1 else panic("no link was copied")
+  expect query == "plan=lake_12_28_52_88_144_218_302_280_50_70"
+
+  friend = open_tab("/?{query}", browser: "friend")
+  expect friend.texts(css(".brief h2")) == ["Mirror Lake"]
+  expect friend.value("Liters for trip 1") == "70"
+}
+
+test "a shared plan can be run and undone, and a reload doesn't bring it back" {
+  tab = open_tab("/")
+  enter(tab, "Liters in the tank", "123")
+  tab.visit("/?plan=meadow_13_75_99_144_186_212_261_274")
+  tab.click("Release the brake")
+  tab.click("Skip to the end")
+  expect tab.texts(css(".goals .met b")) == ["274 L", "25.8 s", "684 fr"]
+  tab.click("Undo")
+  tab.reload()
+  expect tab.value("Liters in the tank") == "123"
+}
+
+test "a damaged link says so, and leaves the plan alone" {
+  tab = open_tab("/?plan=meadow_13_75")
+  expect tab.is_visible("That link doesn't hold a railway that can be built.")
+  expect tab.is_disabled("Start over")
+}
