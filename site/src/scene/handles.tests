@@ -73,3 +73,11 @@ test "Undo never brings one mountain's plan to another" {
   tab.press("ctrl+z")
   expect post_height(tab, 4) == "8.8 m"
 }
+
+test "a drag that begins with a number half typed keeps both" {
+  tab = open_tab("/")
+  tab.type("Liters in the tank", "310")
+  begin_drag(tab, (545.0, 410.0), (545.0, 380.0))
+  tab.pointer_up()
+  expect post_height(tab, 4) == "18.0 m" and tab.value("Fill the tank") == "310"
+}

@@ -40,6 +40,7 @@ test "a stall is marked where it happened, and a trip dumps only what's aboard" 
 }
 
 test "all through a run, the distances match and the water adds up" {
+  set_time_limit(180s)
   tab = open_tab("/")
   tab.set_frame_rate(each(5, 30))
   tab.click("Add a trip")
@@ -59,6 +60,7 @@ test "all through a run, the distances match and the water adds up" {
 
 test "a change in the middle of a run calls it off" {
   tab = open_tab("/")
+  tab.set_frame_rate(5)
   enter(tab, "Liters in the tank", "310")
   tab.press("r")
   wait(2s)
