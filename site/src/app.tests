@@ -1,4 +1,5 @@
 import test_tabs { css, open_tab, wait }
+import ./helpers { open_mountain, run_with }
 
 with test_tabs
 
@@ -6,7 +7,7 @@ test "each mountain opens with the piano in the valley and the tank at its own s
   tab = open_tab("/")
   expect tab.texts(css(".brief h2")) == ["Cowbell Meadow"]
   expect tab.attribute(css(".tank-car"), "transform") == "translate(985.0 260.0)"
-  tab.click(css("[role=tab]", showing: "Giant's Stairs"))
+  open_mountain(tab, "Giant's Stairs")
   expect tab.texts(css(".brief h2")) == ["Giant's Stairs"]
   expect tab.attribute(css(".piano-car"), "transform") == "translate(105.0 560.0)"
   expect tab.attribute(css(".tank-car"), "transform") == "translate(985.0 140.0)"
@@ -24,7 +25,7 @@ test "a hint stays hidden until it's asked for, on each mountain" {
   tab = open_tab("/")
   tab.click("Stuck? Ask the foreman")
   expect tab.has_text(css("details p"), "Load 300 L.")
-  tab.click(css("[role=tab]", showing: "Mirror Lake"))
+  open_mountain(tab, "Mirror Lake")
   expect not tab.is_visible(css("details p"))
 }
 
@@ -38,4 +39,28 @@ test "the shortcuts wait while the help is open" {
   tab.press("r")
   wait(1s)
   expect tab.is_visible("The cars never moved")
+}
+
+test "the last delivery totals up all the mountains" {
+  tab = open_tab("/")
+  run_with(tab, 310)
+  tab.visit("/?plan=staircase_66_96_191_223_274_327_355_1152_53_318_65_654_73_342")
+  run_with(tab, 1152)
+  expect tab.texts(css(".tally")) == ["2 of 6 pianos delivered, for 5 stars"]
+  expect tab.texts(css(".splash text")) == ["−318 L", "−654 L", "−180 L"]
+}
+
+test "the page fits a small phone" {
+  tab = open_tab("/")
+  tab.resize(340, 700)
+  tab.click("Add a trip")
+  run_with(tab, 500)
+  expect not tab.overflows_horizontally(css("html, .panel, figcaption"))
+}
+
+test "nothing that's done at random breaks the page" {
+  set_time_limit(180s)
+  tab = open_tab("/")
+  tab.set_frame_rate(5)
+  tab.run_random_steps(80)
 }

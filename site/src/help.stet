@@ -25,7 +25,8 @@ pub view Help() {
           "With too little the piano stalls, and with too much it hits the buffers."
         </li>
         <li>
-          <b>"Place trips. "</b> "Each dumps water as the tank passes, and there's no other brake."
+          <b>"Place trips. "</b>
+          "Each dumps water as the tank passes, which weakens its pull for the rest of the run."
         </li>
         <li>
           <b>"Read the pulls. "</b>

@@ -41,6 +41,7 @@ h2 { font-family: var(--font-heading); }
 .verdict h2 small { color: var(--muted-foreground); font-size: 0.7em; font-weight: 400; }
 .verdict p { margin: 0.15rem 0 0; font-size: 0.875rem; line-height: 1.4; }
 .verdict footer { display: flex; align-items: center; justify-content: space-between; margin-top: 0.4rem; }
+.verdict .tally { font-size: 0.85rem; }
 .verdict .stars { font-size: 1.6rem; }
 
 .stars { display: inline-flex; gap: 0.1em; }
@@ -56,9 +57,13 @@ svg.star.earned { color: var(--gold); fill: var(--gold); opacity: 1; }
 .gauges dt { color: #c5d2dc; font-size: 0.7rem; }
 .gauges dd { margin: 0; font-size: 0.95rem; font-weight: 700; font-variant-numeric: tabular-nums; }
 
-.logbook { padding: 0.6rem 0.85rem; font-size: 0.875rem; }
+.logbook { --background: var(--sheet); --card: var(--sheet); padding: 0.6rem 0.85rem; font-size: 0.875rem; }
 .logbook h3 { margin: 0 0 0.25rem; font-family: var(--font-heading); font-size: 1.15rem; }
 .logbook p { margin: 0; }
+
+.help { width: min(40rem, 100vw - 2rem); max-width: none; background: var(--sheet); }
+.help h2 { font-size: 1.6rem; outline: none; }
+.help li + li { margin-top: 0.35rem; }
 
 @media (max-width: 75rem) {
   .masthead { flex-wrap: wrap; justify-content: space-between; padding: 0.5rem 0; }
@@ -72,6 +77,8 @@ svg.star.earned { color: var(--gold); fill: var(--gold); opacity: 1; }
 @media (max-width: 44rem) {
   .page { padding-inline: 0.5rem; }
   .masthead h1 { font-size: 1.35rem; }
+  .masthead [role=tablist] { display: grid; grid-template-columns: repeat(3, 1fr); gap: 0; }
+  .masthead [role=tab] { padding: 0.2rem 0; font-size: 0.78rem; }
   .caption { position: static; width: auto; min-height: 8.75rem; padding: 0.5rem 0.5rem 0; }
   .brief h2 { font-size: 1.6rem; }
   .verdict h2 { font-size: 1.15rem; }

@@ -14,7 +14,8 @@
 .goals .met b { color: var(--good); }
 .goals .over b { color: var(--piano); }
 
-.panel input[type=range] { width: 100%; min-width: 0; margin: 0; --primary: var(--water); --primary-text: var(--water); }
+.panel input[type=range] { width: 100%; min-width: 0; margin: 0; }
+.tap, .trip-row { @palette { color: #166fb0; gray: warm } }
 .tap { display: flex; align-items: center; gap: 0.5rem; }
 .tap button { flex: none; }
 .liters { flex: none; width: 5rem; min-height: 0; height: 1.9rem; }
@@ -22,6 +23,8 @@
 .trip-row { display: grid; grid-template-columns: 1.8rem auto 1fr 5rem; align-items: center; gap: 0 0.4rem; }
 .trip-row b { justify-self: center; width: 1.3rem; border-radius: 50%; background: #166fb0; color: #fff; text-align: center; line-height: 1.3rem; }
 .trip-distance { padding-right: 0.6rem; text-align: right; }
+.panel details { margin: 0; padding: 0; border: 0; }
+.panel summary { padding-block: 0.25rem; }
 
 @media (width > 62rem) {
   .game > .panel { grid-area: 1 / 2 / span 3; }

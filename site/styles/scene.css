@@ -10,7 +10,7 @@
 .on-knuckle { --sky-high: #c2aedb; --sky-low: #ffc9a6; --sun: #ffe7c2; --sun-at: 730px 230px; --far: #a58fb8; --near: #9590ad; --snow: #ffe3dc; --turf: #5c8070; --turf-edge: #8fab84; --pine: #3a5560; }
 .on-staircase {
   --sky-high: #141d42; --sky-low: #51619c; --sky-ink: #f1f2ff; --sun: #f4f1dc; --sun-at: 680px 84px;
-  --far: #4b5990; --near: #5b6ba1; --snow: #b9c5ea; --turf: #b7c6e6; --turf-edge: #f2f6ff; --pine: #2a3a68;
+  --far: #6675ad; --near: #7483b8; --snow: #b9c5ea; --turf: #b7c6e6; --turf-edge: #f2f6ff; --pine: #2a3a68;
   --timber: #e0b483; --cutting: #8f8aa6; --rail: #15131f;
 }
 
@@ -36,6 +36,9 @@
 .turf-edge { fill: none; stroke: var(--turf-edge); stroke-width: 6; translate: 0 3px; }
 .granite { fill: #a9a5b0; stroke: #77737f; stroke-width: 2; stroke-linejoin: round; }
 
+.hotel .platform { fill: #d5cfc4; stroke: #8b857d; stroke-width: 2; }
+.hotel .lamplight { display: none; fill: #ffd98a; opacity: 0.6; filter: blur(18px); }
+.on-staircase .hotel .lamplight { display: inline; }
 .hotel .wall { fill: #fdf4e0; }
 .hotel .roof { fill: #b8382b; }
 .hotel .flagpole { stroke: var(--sky-ink); stroke-width: 1.5; }
@@ -83,5 +86,6 @@
 
 /* On a phone the picture is small, so what has to be touched or read is drawn larger. */
 @media (max-width: 44rem) {
+  .speed-sign > * { scale: 1.6; translate: 0 16px; }
   .handle :is(.knob, .arrows, text) { scale: 1.7; }
 }

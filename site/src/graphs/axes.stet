@@ -9,17 +9,15 @@ pub const right = 424.0
 pub const top = 12.0
 pub const bottom = 150.0
 
-// The upright axis. It runs between two whole numbers of ticks, and always takes in zero.
+// The upright axis. It runs between two whole numbers of ticks, which are at least two apart.
 pub data Scale { tick: Int, lowest: Int, highest: Int }
 
 pub fn Scale.new(values: [F64]) -> Scale {
-  (low, high) = (min(values.min() else 0.0, 0.0), max(values.max() else 1.0, 1.0))
+  (low, high) = (values.min() else 0.0, values.max() else 0.0)
   tick = [1, 2, 5].first_where(it => high - low <= 5.0 * F64(it)) else 10
-  Scale {
-    tick,
-    lowest: (low / F64(tick)).floor().to_int_clamped() * tick,
-    highest: (high / F64(tick)).ceil().to_int_clamped() * tick,
-  }
+  lowest = (low / F64(tick)).floor().to_int_clamped() * tick
+  highest = (high / F64(tick)).ceil().to_int_clamped() * tick
+  Scale { tick, lowest, highest: max(highest, lowest + 2 * tick) }
 }
 
 pub fn Scale.ticks(self) -> List<Int> {

@@ -43,9 +43,12 @@ view PullGraph() {
 
 // One car's pull, shaded wherever it's winning, and drawn boldly as far as the cars have come.
 view Pull(line: [Spot], weaker: [Spot], reached: Int, ...g) {
+  live shading = drawing.outline(line + weaker.reversed())
+  live forecast = drawing.outline(line)
+
   <g ...>
-    <polygon class="lead" points={drawing.outline(line + weaker.reversed())}/>
-    <polyline class="forecast" points={drawing.outline(line)}/>
+    <polygon class="lead" points={@shading}/>
+    <polyline class="forecast" points={@forecast}/>
     <polyline class="trace" points={drawing.outline(line[..reached])}/>
   </g>
 }
@@ -59,7 +62,7 @@ view SpeedGraph() {
   live limit = F64(workshop.site.order.speed_limit) / 100.0
   live now = speeds(playback.ride)
   live before = speeds(playback.finished)
-  live scale = Scale(@now + @before + [@limit + 1.0])
+  live scale = Scale(@now + @before + [0.0, @limit + 1.0])
   live line = @scale.plot(@now)
   live reached = min(workshop.frame.rig.piano_at + 1, @line.size)
   live speed = if probe.reading < @reached {

@@ -18,25 +18,11 @@ pub view Panel() {
         if playback.is_playing { "Skip to the end" } else { "Release the brake" }
       </button>
       <Goals/>
-      if saved.best(workshop.chosen) is some(best) {
-        <button
-          class="small"
-          disabled={best.plan == workshop.draft}
-          on.click={workshop.adopt(best.plan)}
-        >
-          "Go back to my best plan"
-        </button>
-      }
     </section>
     <TrackControls/>
     <water.TankControls/>
     <water.TripControls/>
-    <section>
-      <details key={workshop.chosen.name}>
-        <summary>"Stuck? Ask the foreman"</summary>
-        <p>{hints.of(workshop.chosen)}</p>
-      </details>
-    </section>
+    <WaysOut/>
   </aside>
 }
 
@@ -114,5 +100,23 @@ view TrackControls() {
     <p class="hint">
       "Drag the white posts up and down. Trestles cost francs, and digging costs more."
     </p>
+  </section>
+}
+
+view WaysOut() {
+  <section>
+    <details key={workshop.chosen.name}>
+      <summary>"Stuck? Ask the foreman"</summary>
+      <p>{hints.of(workshop.chosen)}</p>
+    </details>
+    if saved.best(workshop.chosen) is some(best) {
+      <button
+        class="small"
+        disabled={best.plan == workshop.draft}
+        on.click={workshop.adopt(best.plan)}
+      >
+        "Go back to my best plan"
+      </button>
+    }
   </section>
 }

@@ -31,8 +31,8 @@ pub view Scene() {
     <scenery.Peaks/>
     <scenery.Pines site={@site}/>
     <railway.Trestle track={@track}/>
-    <scenery.Hotel site={@site} is_lit={playback.outcome == :delivered}/>
     <scenery.Ground site={@site}/>
+    <scenery.Hotel site={@site} is_lit={playback.outcome == :delivered}/>
     <scenery.Foreground chosen={workshop.chosen}/>
     <signs.SpeedSign site={@site}/>
     if playback.finished is some(ended) and not playback.is_playing {

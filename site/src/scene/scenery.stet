@@ -19,7 +19,7 @@ pub view Sky() {
     <circle r="36"/>
   </g>
   <g class="clouds">
-    <path d="M520 176h170a17 17 0 0 0-24-20a30 30 0 0 0-55-13a23 23 0 0 0-39 12a30 22 0 0 0-52 21z"/>
+    <path d="M600 186h170a17 17 0 0 0-24-20a30 30 0 0 0-55-13a23 23 0 0 0-39 12a30 22 0 0 0-52 21z"/>
     <path d="M790 78h120a14 14 0 0 0-20-15a23 23 0 0 0-43-8a18 18 0 0 0-28 10a20 14 0 0 0-29 13z"/>
   </g>
 }
@@ -83,7 +83,7 @@ pub view Foreground(chosen: Mountain) {
   for i in 0..9 {
     <path
       class="pine close"
-      transform="translate({925 + i * 34} {642 + i * i % 3 * 9}) scale({1.1 + F64(i) * 0.16})"
+      transform="translate({925 + i * 34} {652 + i * i % 3 * 9}) scale({1.1 + F64(i) * 0.16})"
       d="M0-50l9 17h-4l9 15h-5l9 16h-36l9-16h-5l9-15h-4z"
     />
   }
@@ -103,7 +103,9 @@ view Cow(at: Spot) {
 
 pub view Hotel(site: Site, is_lit: Bool) {
   <g class="hotel" class.lit={is_lit} transform={drawing.on_ground(site, 96.0).translation()}>
-    <path class="wall" d="M0 2v-68h42v-22h40v22h42V2z"/>
+    <circle class="lamplight" cx="-50" cy="-10" r="84"/>
+    <path class="platform" d="M-104 0h240v14h-240z"/>
+    <path class="wall" d="M0 0v-66h42v-22h40v22h42V0z"/>
     <path class="roof" d="M-6-66l12-18h36v18zM130-66l-12-18H82v18zM36-87l26-26 26 26z"/>
     <path class="flagpole" d="M62-112v-20"/>
     <path class="roof" d="M62-132l18 5-18 5z"/>
@@ -112,7 +114,7 @@ pub view Hotel(site: Site, is_lit: Bool) {
         <rect class="window" x={9 + column * 19} y={-59 + row * 20} width="10" height="13" rx="2"/>
       }
     }
-    <path class="roof" d="M53 2v-13a9 9 0 0 1 18 0V2zM0-22h124v2H0z"/>
+    <path class="roof" d="M53 0v-11a9 9 0 0 1 18 0V0zM0-22h124v2H0z"/>
     <text x="62" y="-71">"HOTEL"</text>
   </g>
 }

@@ -1,9 +1,11 @@
 // The picture, with the words and the gauges that are laid over it.
 import ../rules/attempt { Attempt }
+import ../rules/mountain { Mountain }
 import ../rules/track { steps }
 import ../rules/words
 import ../stars { Stars }
 import ../state/playback
+import ../state/saved
 import ../state/workshop
 import ./scene { Scene }
 
@@ -40,10 +42,20 @@ view Verdict(ended: Attempt) {
         <Stars count={ended.stars.size}/>
         if workshop.chosen.next() is some(next) {
           <button class="small" on.click={workshop.open(next)}>"On to {next.site().title}"</button>
+        } else {
+          <Tally/>
         }
       </footer>
     }
   </div>
+}
+
+view Tally() {
+  live bests = Mountain.all.filter_map(it => saved.best(it))
+
+  <b class="tally">
+    "{@bests.size} of {Mountain.all.size} pianos delivered, for {@bests.sum(it => Int(it.stars)).with_noun("star")}"
+  </b>
 }
 
 view Gauges() {

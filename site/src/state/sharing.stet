@@ -28,6 +28,7 @@ pub fn open_link() {
   }
 
   workshop.open(on)
+  if plan == workshop.draft { return }
   workshop.adopt(plan)
   toasts.show("Opened a shared railway. Undo brings back your own.")
 }
