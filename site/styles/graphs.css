@@ -1,4 +1,4 @@
-.graphs { display: grid; grid-template-columns: repeat(auto-fit, minmax(min(21rem, 100%), 1fr)); gap: 0.75rem; }
+.graphs { display: grid; grid-template-columns: repeat(auto-fit, minmax(min(19.5rem, 100%), 1fr)); gap: 0.75rem; }
 .graphs figure { --line: var(--foreground); margin: 0; padding: 0.5rem 0.25rem 0.25rem; }
 .graphs .water { --line: var(--water); }
 .graphs .load { --line: var(--piano); }

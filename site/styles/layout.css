@@ -28,6 +28,11 @@ h2 { font-family: var(--font-heading); }
 
 .stage { position: relative; overflow: hidden; border-radius: 0.75rem; background: var(--sky-high); }
 .caption { position: absolute; top: 0.75rem; left: 0.75rem; width: min(47%, 27rem); outline: none; }
+
+/* In a narrow window the caption may overlap a raised post, which can still be dragged. */
+.caption { pointer-events: none; }
+.caption button { pointer-events: auto; }
+
 .brief { padding: 0.35rem 0.65rem; color: var(--sky-ink); }
 .brief h2 { font-size: 2rem; line-height: 1.15; }
 .brief p { margin-top: 0.3rem; color: inherit; font-size: 0.95rem; }

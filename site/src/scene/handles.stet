@@ -81,7 +81,7 @@ pub view PostHandle(index: PostIndex) {
     <circle class="halo" r="24"/>
     <circle class="knob" r="11"/>
     <path class="arrows" d="M-4-2l4-5 4 5zM-4 2l4 5 4-5z"/>
-    <text y="-32">{@label}</text>
+    <text y="-78">{@label}</text>
   </g>
 }
 

@@ -88,8 +88,8 @@ pub view Foreground(chosen: Mountain) {
     />
   }
   if chosen is :meadow | :whaleback {
-    <Cow at={Spot { x: 700.0, y: 540.0 }}/>
-    <Cow at={Spot { x: 790.0, y: 505.0 }}/>
+    <Cow at={Spot { x: 560.0, y: 600.0 }}/>
+    <Cow at={Spot { x: 635.0, y: 572.0 }}/>
   }
 }
 
