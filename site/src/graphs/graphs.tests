@@ -70,3 +70,19 @@ test "holding a post shows where the tank will be as the piano passes it" {
   expect tab.attribute(css(".ghosts .piano-car"), "transform") == "translate(216.0 522.6)"
   expect tab.attribute(css(".ghosts .tank-car"), "transform") == "translate(874.3 298.2)"
 }
+
+test "the shading fills the gap, in the color of the car that's winning" {
+  tab = lake_with_trip()
+  blue = read_line(tab, ".pull-graph", ".water .lead")
+  red = read_line(tab, ".pull-graph", ".load .lead")
+
+  // Each shape goes out along its top, and comes back along its bottom.
+  expect (blue[100] - blue[1001 - 100]).is_near(6.427, 0.02) and red[100] == red[1001 - 100]
+  expect (red[400] - red[1001 - 400]).is_near(5.321, 0.02) and blue[400] == blue[1001 - 400]
+}
+
+test "distances are marked along the rails, and not across the map" {
+  tab = lake_with_trip()
+  x = tab.attribute(css(".pull-graph .along", text: "80 m"), "x")?.to_float() else panic("no mark")
+  expect x.is_near(34.0 + 390.0 * 80.0 / 97.97, 0.1)
+}

@@ -44,3 +44,10 @@ test "a trip is dragged along the track, and measured from the summit" {
   expect tab.value("Place of trip 1") == "99"
   expect tab.attribute(css(".handle.trip"), "transform") == "translate(113.8 603.0)"
 }
+
+test "a slider's setting is saved as soon as it's let go" {
+  tab = open_tab("/")
+  tab.type("Fill the tank", "321")
+  tab.reload()
+  expect tab.value("Liters in the tank") == "321"
+}

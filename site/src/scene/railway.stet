@@ -76,8 +76,8 @@ pub view Rope(track: Track, rig: Rig) {
   live turn = (track.meters(rig.piano_at) * 10.0 / pulley_radius).to_degrees()
   live stand = max(drawing.spot(track.points[steps]).y - @center.y, 0.0) + 3.0
 
-  <polyline class="rope" points={strand(track, rig.tank_at, 11.0, -pulley_radius)}/>
-  <polyline class="rope" points={strand(track, rig.piano_at, 7.0, pulley_radius)}/>
+  <polyline class="rope tank-rope" points={strand(track, rig.tank_at, 11.0, -pulley_radius)}/>
+  <polyline class="rope piano-rope" points={strand(track, rig.piano_at, 7.0, pulley_radius)}/>
   <g transform={@center.translation()}>
     <path class="iron" d="M-2 0h4l9 {@stand}h-22z"/>
     <g class="pulley" transform="rotate({-@turn})">

@@ -37,6 +37,10 @@ test "a stall is marked where it happened, and a trip dumps only what's aboard" 
   expect tab.attribute(css(".piano-car"), "transform") == "translate(722.7 349.2)"
   expect tab.attribute(css(".end-flag"), "transform") == "translate(722.7 349.2)"
   expect tab.attribute(css(".tank-car"), "transform") == "translate(367.2 470.4)"
+  expect tab.attribute(css(".tank-water"), "height") == "0"
+  expect tab.attribute(css(".tank-rope"), "points")?.cut(' ').0 == "367.2,459.4"
+  expect tab.attribute(css(".piano-rope"), "points")?.cut(' ').0 == "722.7,342.2"
+  expect tab.has_text(css(".verdict p"), "the piano pulls 3.53 kN, and the tank only 2.81 kN")
 }
 
 test "all through a run, the distances match and the water adds up" {
