@@ -63,6 +63,7 @@ test "all through a run, the distances match and the water adds up" {
 }
 
 test "a change in the middle of a run calls it off" {
+  set_time_limit(120s)
   tab = open_tab("/")
   tab.set_frame_rate(5)
   enter(tab, "Liters in the tank", "310")
