@@ -51,6 +51,11 @@ fn liters_asked(trips: [Trip], traveled: Int) -> Int {
   trips.sum(trip => if trip.step() <= traveled { Int(trip.liters) } else { 0 })
 }
 
+// Each trip that the tank has reached has had its water, until the tank runs dry.
+pub spec fn dumped_by(loaded: Int, trips: [Trip], traveled: Int) -> Int {
+  min(loaded, trips.sum(trip => if trip.step() <= traveled { Int(trip.liters) } else { 0 }))
+}
+
 // The rig at every step from the valley to the summit, if nothing were to stop it.
 pub fn journey(loaded: Liters, trips: [Trip]) -> List<Rig> {
   claim result.size == steps + 1
@@ -61,12 +66,7 @@ pub fn journey(loaded: Liters, trips: [Trip]) -> List<Rig> {
   }
 
   claim every rig in result { rig.aboard + rig.dumped == loaded }
-
-  // Each trip that the tank has reached has had its water, until the tank runs dry.
-  claim every traveled, rig in result {
-    rig.dumped
-      == min(loaded, trips.sum(trip => if trip.step() <= traveled { Int(trip.liters) } else { 0 }))
-  }
+  claim every traveled, rig in result { rig.dumped == dumped_by(loaded, trips, traveled) }
 
   var rig = Rig(loaded)
   var rigs: List<Rig> = [rig]
@@ -76,4 +76,42 @@ pub fn journey(loaded: Liters, trips: [Trip]) -> List<Rig> {
   }
 
   rigs
+}
+
+// The water that left the tank at one place, however many trips stand there.
+pub data Splash { tank_at: Step, liters: Int }
+
+// The splashes that have been made after this many steps, in the order that they were made.
+pub fn splashes(loaded: Liters, trips: [Trip], traveled: Step) -> List<Splash> {
+  // No liter is shown twice, and none is left out.
+  claim result.sum(it => it.liters) == dumped_by(loaded, trips, traveled)
+
+  // Each is at a place that the tank has reached, and holds just what was dumped there.
+  claim every splash in result {
+    splash.tank_at >= steps - traveled and was_dumped(splash, loaded, trips)
+  }
+
+  claim every i in 1..result.size { result[i].tank_at < result[i - 1].tank_at }
+
+  var rig = Rig(loaded), made = List<Splash>()
+  for step in 0..traveled {
+    invariant rig.piano_at == step and rig.loaded == loaded
+    invariant made.sum(it => it.liters) == rig.dumped
+    invariant rig.dumped == dumped_by(loaded, trips, step)
+    invariant every it in made { it.tank_at >= rig.tank_at and was_dumped(it, loaded, trips) }
+
+    before = rig.aboard
+    rig.advance(trips)
+    if rig.aboard < before {
+      made.push(Splash { tank_at: rig.tank_at, liters: before - rig.aboard })
+    }
+  }
+
+  made
+}
+
+spec fn was_dumped(splash: Splash, loaded: Int, trips: [Trip]) -> Bool {
+  struck = steps - splash.tank_at
+  lost = dumped_by(loaded, trips, struck) - dumped_by(loaded, trips, struck - 1)
+  splash.liters == lost and lost > 0
 }

@@ -1,6 +1,7 @@
 // The picture of the mountain, from back to front.
 import ../rules/mountain { post_count }
 import ../rules/rig { Rig }
+import ../rules/track { Step }
 import ../state/playback
 import ../state/probe
 import ../state/workshop
@@ -62,14 +63,12 @@ view Cars(rig: Rig) {
   />
 }
 
-view Splashes(traveled: Int) {
-  for index, trip in workshop.draft.trips key index {
-    (before, after) = (workshop.journey[trip.step() - 1], workshop.journey[trip.step()])
-    if traveled >= trip.step() and after.dumped > before.dumped {
-      <signs.Splash
-        from={drawing.spot(workshop.track.points[after.tank_at])}
-        liters={after.dumped - before.dumped}
-      />
-    }
+view Splashes(traveled: Step) {
+  for splash in rig.splashes(workshop.draft.liters, workshop.draft.trips, traveled)
+      key splash.tank_at {
+    <signs.Splash
+      from={drawing.spot(workshop.track.points[splash.tank_at])}
+      liters={splash.liters}
+    />
   }
 }

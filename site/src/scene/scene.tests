@@ -1,0 +1,32 @@
+import test_tabs { BrowserTab, css, open_tab }
+import ../helpers { gauges, run_with }
+
+with test_tabs
+
+// Runs Giant's Stairs with 1300 L. `trips` has each trip's place and liters, as a link does.
+fn run_stairs(trips: Str) -> BrowserTab {
+  tab = open_tab("/?plan=staircase_66_96_191_223_274_327_355_1300_{trips}")
+  run_with(tab, 1300)
+  tab
+}
+
+fn splash_labels(tab: BrowserTab) -> List<Text> { tab.texts(css(".splash text")) }
+
+test "trips at one place share a label, and the labels add up to the water dumped" {
+  tab = run_stairs("70_600_60_500_60_500")
+  expect splash_labels(tab) == ["−1000 L", "−300 L"]
+  expect gauges(tab)[4..] == ["0 L", "1300 L"]
+}
+
+test "a trip that's set to nothing, or that finds the tank dry, makes no splash" {
+  expect splash_labels(run_stairs("70_200_65_1800_10_0")) == ["−1300 L"]
+}
+
+test "a splash is drawn at its trip, and a trip beyond the stall makes none" {
+  tab = run_stairs("5_1200_95_100")
+  expect splash_labels(tab) == ["−1200 L"] and gauges(tab)[4..] == ["100 L", "1200 L"]
+
+  // A trip's badge hangs 46 below the rails.
+  expect tab.attribute(css(".trip.struck"), "transform") == "translate(943.5 212.8)"
+  expect tab.attribute(css(".splash"), "transform") == "translate(943.5 166.8)"
+}
