@@ -17,7 +17,7 @@ fn follow(on: Mountain, lowered: [Int; 7], liters: Int, dump_after: Int? = none)
     plan.apply(:set_trip(0, liters), site)
   }
 
-  Attempt(plan, site)
+  Attempt(plan, on)
 }
 
 test "every hint delivers its piano" {

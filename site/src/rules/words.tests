@@ -6,7 +6,7 @@ expect speed(305) == "3.05 m/s" and time(9.91) == "10.0 s" and force(-1234.6) ==
 
 fn advice_on(chosen: Mountain, liters: Liters, trips: List<Trip>) -> Text {
   site = chosen.site()
-  advice(Attempt(Plan { ..Plan.first(site), liters, trips }, site), site)
+  advice(Attempt(Plan { ..Plan.first(site), liters, trips }, chosen), site)
 }
 
 test "the foreman only suggests what can still be done" {

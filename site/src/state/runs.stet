@@ -10,9 +10,9 @@ var by_mountain = Map<Mountain, List<Logged>>()
 
 pub fn made_on(site: Mountain) -> List<Logged> { @by_mountain.get(site) else [] }
 
-pub fn add(site: Mountain, tried: Attempt) {
-  var logged = made_on(site)
+pub fn add(tried: Attempt) {
+  var logged = made_on(tried.on)
   logged.insert(0, Logged { number: (logged.first()?.number else 0) + 1, tried })
   logged.truncate(most_kept)
-  @by_mountain[site] = logged
+  @by_mountain[tried.on] = logged
 }

@@ -40,11 +40,11 @@ pub fn open(next: Mountain) {
 pub fn release_or_skip() {
   if playback.is_playing { return playback.finish() }
   finish_gesture()
-  playback.start(Attempt(@draft, @site))
+  playback.start(Attempt(@draft, @chosen))
 }
 
 pub fn count_run(ended: Attempt) {
-  runs.add(@chosen, ended)
+  runs.add(ended)
   saved.keep_if_best(@chosen, ended)
 }
 
