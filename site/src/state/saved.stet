@@ -9,6 +9,9 @@ live last_opened = storage.slot<Text>("mountain", "")
 live drafts = storage.slot("drafts", Map<Text, Plan>())
 live bests = storage.slot("bests", Map<Text, Best>())
 
+// Each saved best is run again only when the record changes, and not whenever it's drawn.
+live replayed = Mountain.all.map(on => record.best_on(@bests.value, on))
+
 pub fn last_mountain() -> Mountain { Mountain.from_name(@last_opened.value) else :meadow }
 
 pub fn keep_mountain(opened: Mountain) { @last_opened.set(opened.name) }
@@ -21,11 +24,6 @@ pub fn draft(on: Mountain) -> Plan {
 
 pub fn keep_draft(on: Mountain, plan: Plan) { @drafts.change(it => it[on.name] = copy plan) }
 
-pub fn best(on: Mountain) -> Best? {
-  found = try @bests.value.get(on.name)
-  if found.plan.fits(on.site()) { found } else { none }
-}
+pub fn best(on: Mountain) -> Best? { @replayed[Int(on)] }
 
-pub fn keep_if_best(on: Mountain, tried: Attempt) {
-  @bests.change(it => record.keep_best(edit it, on.name, tried))
-}
+pub fn keep_if_best(tried: Attempt) { @bests.change(it => record.keep_best(edit it, tried)) }

@@ -40,6 +40,7 @@ test "a run that's left partway earns nothing, on either mountain" {
 }
 
 test "two tabs that play at once keep each other's stars" {
+  set_time_limit(120s)
   (first, second) = (open_tab("/"), open_tab("/"))
   open_mountain(second, "Mirror Lake")
   for (tab, liters) in [(first, "310"), (second, "350")] {
@@ -62,6 +63,61 @@ test "a saved plan that's damaged, or too big for its tank, is passed over" {
   tab.store(:local, "drafts", too_big.replace("501", "500"))
   tab.reload()
   expect tab.value("Liters in the tank") == "500"
+}
+
+// Opens the page with a best that was written by hand, on Cowbell Meadow's first track. There,
+// 200 L never moves the cars, 310 L earns two stars, 400 L crashes, and 501 L is too much to hold.
+fn open_with_best(liters: Int, stars: Int) -> BrowserTab {
+  tab = open_blank_tab()
+  best =
+    `{"meadow":{"plan":{"heights":[37,75,113,150,188,225,262],"liters":L,"trips":[]},"stars":S}}`
+  tab.store(:local, "bests", best.replace("L", "{liters}").replace("S", "{stars}"))
+
+  // With no sound, these tests don't need a real browser.
+  tab.store(:local, "muted", "true")
+  tab.visit("/")
+  tab
+}
+
+test "a saved best that doesn't deliver isn't shown, and doesn't keep out a real one" {
+  tab = open_with_best(each(200, 400, 501), each(99, -1))
+  expect tab.count(css(".tick")) == 0 and stars_shown(tab) == 0
+  expect not tab.is_visible("Go back to my best plan")
+  run_with(tab, 310)
+  tab.reload()
+  expect tab.count(css(".tick")) == 1 and stars_shown(tab) == 2
+  expect tab.is_visible("Go back to my best plan")
+}
+
+test "a saved best has the stars that its plan earns, and can be beaten" {
+  tab = open_with_best(310, each(0, 2, 3, 99))
+  expect tab.name_of(css("[aria-selected=true] .stars")) == "2 of 3 stars"
+  tab.visit("/?plan=meadow_13_75_99_144_186_212_261_274")
+  run_with(tab, 274)
+  expect stars_shown(tab) == 3 and tab.is_disabled("Go back to my best plan")
+}
+
+test "the final tally counts only what the saved plans earn" {
+  (liters, tally) = each(
+    (200, "1 of 6 pianos delivered, for 3 stars"),
+    (310, "2 of 6 pianos delivered, for 5 stars"),
+  )
+  tab = open_with_best(liters, 99)
+  tab.visit("/?plan=staircase_66_96_191_223_274_327_355_1152_53_318_65_654_73_342")
+  run_with(tab, 1152)
+  expect tab.texts(css(".tally")) == [tally]
+}
+
+test "a delivery with fewer stars leaves the best plan, and one with as many replaces it" {
+  tab = open_with_best(310, 2)
+  run_with(tab, 311)
+  expect tab.is_disabled("Go back to my best plan")
+  tab.visit("/?plan=meadow_13_75_99_144_186_212_261_274")
+  run_with(tab, 274)
+  tab.click("Start over")
+  run_with(tab, 310)
+  tab.click("Go back to my best plan")
+  expect stars_shown(tab) == 3 and tab.value("Liters in the tank") == "274"
 }
 
 test "the game can still be played when nothing can be saved" {

@@ -45,7 +45,7 @@ pub fn release_or_skip() {
 
 pub fn count_run(ended: Attempt) {
   runs.add(ended)
-  saved.keep_if_best(@chosen, ended)
+  saved.keep_if_best(ended)
 }
 
 // The cars can't stay on a run that was made for some other plan.
