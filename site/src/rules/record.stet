@@ -17,7 +17,8 @@ pub fn best_on(bests: Map<Text, Best>, on: Mountain) -> Best? {
 
 fn replay(plan: Plan, on: Mountain) -> Best? {
   // A plan counts exactly when it can be built and delivers, and then for the stars that it earns.
-  claim (result is not none) == (plan.fits(on.site()) and Attempt(plan, on).run.outcome == :delivered)
+  claim (result is not none)
+    == (plan.fits(on.site()) and Attempt(plan, on).run.outcome == :delivered)
   claim if result is some(best) {
     best.plan == plan and best.stars == Attempt(plan, on).stars.size and best.stars <= 3
   }
@@ -39,7 +40,9 @@ pub fn keep_best(edit bests: Map<Text, Best>, tried: Attempt) {
   }
 
   // Nothing is added, changed or removed under any other name.
-  claim every name: Text { name == tried.on.name or bests.get(name) == (old bests).get(name) }
+  claim every name: Text {
+    name == tried.on.name or bests.get(name) == (old bests).get(name)
+  }
 
   // No run ever takes away a delivery or a star.
   claim every on: Mountain {

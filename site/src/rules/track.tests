@@ -1,3 +1,6 @@
+import ./helpers { generated_plan }
+import ./mountain { Mountain }
+
 type Meters = Int where 0 <= it <= 45
 
 test "a straight track that rises 66 m in 88 m is 110 m long" {
@@ -31,5 +34,25 @@ test "any track joins its stations, in steps that are equal to within 0.5%" (pos
   for step in 0..steps {
     rail = rail_between(heights, track.points[step], track.points[step + 1])
     expect (rail / track.meters(1)).is_near(1.0, 0.005)
+  }
+}
+
+test "on a mountain's own tracks, the rope keeps its length to a millimeter" (
+  on: Mountain,
+  seed: u32,
+) {
+  plan = generated_plan(on, seed)
+  heights = [0.0] + plan.heights.map(it => F64(it) / 10.0) + [F64(on.site().ground[16]) / 10.0]
+  track = plan.track(on.site())
+  var climbed = 0.0, descended = 0.0
+  for step in 0..steps {
+    climbed += rail_between(heights, track.points[step], track.points[step + 1])
+    descended += rail_between(heights, track.points[steps - step], track.points[steps - step - 1])
+    expect climbed.is_near(descended, 0.001) and climbed.is_near(track.meters(step + 1), 0.001)
+  }
+
+  // The rails that were measured are the ones through the plan's posts.
+  for point in track.points {
+    expect point.y.is_near(curve.height_at(heights, point.x / 88.0), 0.001)
   }
 }

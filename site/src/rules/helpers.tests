@@ -1,0 +1,39 @@
+// Generated plans, which the rules' tests share.
+import random
+import ./mountain { Mountain }
+import ./plan { Plan, solution }
+import ./rig { Trip }
+
+// How far a plan may be from the solution, as a share of the way to its limits.
+const percents = [100, 30, 10, 3]
+
+// Any plan within the mountain's limits can come out. Most of those stall at once, so three in four
+// are drawn nearer to the mountain's solution, where the cars get far enough to dump and arrive.
+pub fn generated_plan(on: Mountain, seed: u32) -> Plan {
+  site = on.site()
+  var rng = random.new(seed), drawn = solution(on)
+  (spread, water_spread) = (percents[rng.below(4)], percents[rng.below(4)])
+  for i, post in site.posts {
+    anywhere = post.low + rng.below(post.high - post.low + 1)
+    height = [post.low, post.high, anywhere, anywhere][rng.below(4)]
+    drawn.heights[i] += (height - drawn.heights[i]) * spread / 100
+  }
+
+  drawn.liters += (rng.below(site.tank + 1) - drawn.liters) * water_spread / 100
+  if rng.below(2) == 0 { drawn.trips.truncate(rng.below(site.most_trips)) }
+  for _ in drawn.trips.size..rng.below(site.most_trips + 1) {
+    var place = 1 + rng.below(99)
+    if drawn.trips.last() is some(last) and rng.below(4) == 0 { place = last.place }
+    drawn.trips.push(Trip { place, liters: rng.below(site.tank + 1) / (1 + rng.below(3)) })
+  }
+
+  drawn
+}
+
+test "on every mountain, generated plans deliver, stall and crash after a dump" {
+  on = each(Mountain.all)
+  plans = List.filled_by(300, seed => generated_plan(on, u32(seed)))
+  expect plans.all(it => it.fits(on.site()))
+  dumping = plans.map(it => it.run(on.site())).filter(it => it.last().rig.dumped > 0)
+  expect Set.of(dumping.map(it => it.outcome)).size == 3 and dumping.size > 60
+}
