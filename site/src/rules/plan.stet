@@ -26,12 +26,22 @@ pub type Change =
 
 // The plan that a mountain begins with. Its water only matches the piano, so it never delivers.
 pub fn Plan.first(site: Site) -> Plan {
+  claim result.fits(site)
+
   var heights: [Height; post_count] = [0; post_count]
   for i, post in site.posts { heights[i] = post.start }
   Plan { heights, liters: site.order.piano_kg.clamp(0, site.tank), trips: [] }
 }
 
 pub fn Plan.fits(self, site: Site) -> Bool {
+  // The claims on changes, links and attempts all rest on this, so it has a claim of its own.
+  spec has_stray_post = any i, post in site.posts {
+    @heights[i] < post.low or @heights[i] > post.high
+  }
+
+  spec overfills = @liters > site.tank or any trip in @trips { trip.liters > site.tank }
+  claim result == not (has_stray_post or overfills or @trips.size > site.most_trips)
+
   post_count.all_below(i => site.posts[i].low <= @heights[i] <= site.posts[i].high)
     and @liters <= site.tank
     and @trips.size <= site.most_trips

@@ -57,3 +57,13 @@ test "a square meter of trestle costs 4 francs, and one of cutting 10" {
   expect plan([0, 0, 20, 0, 0, 0, 0], 0, []).francs(flat) == 88
   expect plan([0, 0, -20, 0, 0, 0, 0], 0, []).francs(flat) == 220
 }
+
+test "a change to one post or trip leaves the rest of the plan alone" {
+  site = Mountain.staircase.site()
+  var changed = solution(:staircase)
+  changes: List<Change> = [:move_post(3, 200), :move_trip(2, -7), :set_trip(1, 1801), :fill(1)]
+  for change in changes { changed.apply(change, site) }
+  expect changed == plan([66, 96, 191, 200, 274, 327, 355], 1, [(53, 318), (65, 1800), (1, 342)])
+  changed.apply(:remove_trip(0), site)
+  expect changed == plan([66, 96, 191, 200, 274, 327, 355], 1, [(65, 1800), (1, 342)])
+}

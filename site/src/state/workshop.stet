@@ -27,6 +27,13 @@ pub live track = @draft.track(@site)
 pub live journey = rig.journey(@draft.liters, @draft.trips)
 pub live frame = playback.frame else Frame { rig: @journey[0], speed: 0, seconds: 0.0 }
 
+// Wherever the plan came from, it can be built here.
+tested claim @draft.fits(@chosen.site())
+
+// The cars are never on a run of some other plan, and a verdict is never another mountain's.
+tested claim if playback.ride is some(ride) { ride.on == @chosen and ride.plan == @draft }
+tested claim if playback.finished is some(ended) { ended.on == @chosen }
+
 pub fn open(next: Mountain) {
   if next == @chosen { return }
   finish_gesture()
