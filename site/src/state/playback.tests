@@ -1,6 +1,6 @@
 // The figures here come from a separate model, which stepped through time and not along the track.
 import test_tabs { css, open_tab, wait }
-import ../helpers { enter, gauges, open_mountain, run_with, verdict }
+import ../helpers { begin_drag, enter, gauges, open_mountain, run_with, verdict }
 
 with test_tabs
 
@@ -75,6 +75,19 @@ test "a change in the middle of a run calls it off" {
   )
   wait(20s)
   expect verdict(tab) == [] and gauges(tab)[2] == "0.0 m" and tab.is_visible("Release the brake")
+}
+
+test "a drag calls a run off before the post is let go, and that run earns nothing" {
+  set_time_limit(120s)
+  tab = open_tab("/")
+  tab.set_frame_rate(5)
+  enter(tab, "Liters in the tank", "310")
+  tab.press("r")
+  wait(1s)
+  expect gauges(tab)[2] != "0.0 m"
+  begin_drag(tab, (545.0, 410.0), (545.0, 380.0))
+  wait(20s)
+  expect verdict(tab) == [] and gauges(tab)[2] == "0.0 m" and tab.count(css(".tick")) == 0
 }
 
 test "a changed plan keeps the last verdict to learn from, but not its stars" {
