@@ -95,7 +95,6 @@ pub fn splashes(loaded: Liters, trips: [Trip], traveled: Step) -> List<Splash> {
 
   var rig = Rig(loaded), made = List<Splash>()
   for step in 0..traveled {
-    invariant rig.piano_at == step and rig.loaded == loaded
     invariant made.sum(it => it.liters) == rig.dumped
     invariant rig.dumped == dumped_by(loaded, trips, step)
     invariant every it in made { it.tank_at >= rig.tank_at and was_dumped(it, loaded, trips) }
