@@ -20,26 +20,37 @@ There are six mountains. A delivery earns a star for each goal that it meets, in
 
 - An empty car weighs 900 kg, and rolling friction is 1%. The rope weighs nothing and stays taut, there's no air resistance, and the cars pass each other halfway.
 - The track is cut into 500 equal steps of about 20 cm. If the cars can't finish a step, a ratchet holds them at its start, and the piano has stalled.
-- A trip dumps its liters at once, or whatever is left. It stands at a whole percentage of the track, so it slides a little when that's reshaped.
+- A trip dumps its liters at once, or whatever is left. It stands at a whole percentage of the track, so it slides a little when that's reshaped. Trips at one place make one splash, which is labeled with all that they dumped.
 - Arriving at exactly the marked speed is a crash. Speeds are shown rounded down and times rounded up, just as they're judged.
 - A run is shown at least three times faster than life. Changing the plan or the mountain calls it off, and it then counts for nothing.
+- Of two deliveries with as many stars, the later is kept as the best. A saved best is run again to see what it's worth, whatever stars were saved with it. If the saved record can't be read at all, every mountain starts with none.
 
 ## What's proved
 
-These hold for every track, load and set of trips.
+These hold for every track, load and set of trips. They're about the rules in site/src/rules, and say nothing of what's drawn, or of a call that panics.
 
-- **The rope's length never changes.** At every step of a run, the piano has climbed as many steps as the tank has descended. That the steps are equally long on the curved rails is only tested, to within 0.5%.
-- **Water aboard plus water dumped is the whole liters loaded,** at every step, and neither is ever negative.
-- **A delivery counts if, and only if, the piano reaches the platform below the marked speed.** Working out that speed, and where the cars stall, is only tested.
-- A run that doesn't deliver earns no stars. Putting a run on record never takes away an earlier delivery or star. Storing that record in the browser is only tested.
-- Moving a post, filling the tank or changing a trip keeps a plan within its mountain's limits, and a plan in a link is checked against them every time.
+- **The rope's length never changes.** At every step of a run, the piano has climbed as many steps as the tank has descended. That the steps are equally long on the curved rails is only tested.
+- **Water aboard plus water dumped is the whole liters loaded,** at every step, and neither is ever negative. What's been dumped is what the trips so far asked for, until the tank is dry. The splashes add up to just that, with one for each place where water left.
+- **A delivery counts if, and only if, the piano reaches the platform below its own mountain's marked speed.** A plan is run with its own track, water and trips, and that mountain's piano. Laying the track through the posts is only tested.
+- The cars start at rest, take every step that they have the speed to finish, and stall at the first that they haven't. Until then, each speed follows from the one before and their acceleration, and they never stall where they're gaining speed. Working out the pulls, the acceleration and the time is only tested.
+- A delivery earns one star for each goal that it meets, and any other run earns none. Working out the time and the cost that are held against the goals is only tested.
+- A saved best counts exactly when its plan can be built and delivers, and then for the stars that this plan earns.
+- A delivery goes on record with its own plan and stars, unless one with more stars is there. Nothing else in the record changes, so no run takes away a delivery or a star. Storing the record in the browser, and adding it up for the tally, are only tested.
+- A mountain's first plan is within its limits, and moving a post, filling the tank or changing a trip keeps a plan within them. That each makes the change that was asked for is only tested.
+
+## What's checked as the page runs
+
+- A plan from a link or from storage is checked against its mountain's limits, and passed over if it breaks them. It's proved that no link or saved best gets around that check. For a saved draft that's only tested, and so is that a good link or draft is accepted.
+- Every plan is checked once more before it's run. Only a bug could fail that check, so it panics.
 
 ## What's only tested
 
-- The motion, against cases worked by hand, and against an energy balance on generated tracks. No generated track lifts a piano with only its own weight in water.
-- Costs, and which goals are met. Every mountain begins unsolved and has a three-star plan, and every hint delivers its piano.
-- What the page shows: the gauges, verdicts, graphs, cars, rope and logbook are read back and compared with figures that were worked out separately.
-- Dragging, touch, keys, interrupted gestures and runs, Undo, links, damaged or full storage, two tabs at once, and a phone's width.
+- The motion, against cases worked by hand, and against an energy balance that follows every dump. That uses plans generated within each mountain's own limits, which deliver, stall and crash on all six. The same plans check each step's time, and that the pulls explain each change of speed. No generated track lifts a piano with only its own weight in water.
+- On those plans, the rails pass through the posts, and the two cars' distances along them agree to a millimeter. On far rougher tracks, each step's length is right to within 0.5%.
+- Costs. Every mountain begins unsolved and has a three-star plan, and every hint delivers its piano.
+- What the page shows: the gauges, verdicts, graphs, cars, rope, splashes, stars, tally and logbook are read back and compared with figures that were worked out separately.
+- After every event in the page's tests, the plan fits its mountain, the cars aren't on another plan's run, and the verdict isn't another mountain's.
+- Dragging, touch, keys, interrupted gestures and runs, Undo, links, forged, damaged or full storage, two tabs at once, and a phone's width.
 
 The tunes' notes are tested, but nothing checks the sound that comes out.
 
