@@ -126,3 +126,20 @@ test "the game can still be played when nothing can be saved" {
   run_with(tab, 310)
   expect tab.is_visible("Delivered at 3.28 m/s")
 }
+
+test "one unreadable entry doesn't cost the other mountains their plans and stars" {
+  tab = open_blank_tab()
+  plan = `{"heights":[37,75,113,150,188,225,262],"liters":310,"trips":[]}`
+  deliveries = `{"meadow":{"plan":P,"stars":2},"gorge":{"plan":P,"stars":-1}}`
+  tab.store(:local, "bests", deliveries.replace("P", plan))
+  tab.store(:local, "drafts", `{"meadow":P,"gorge":{"liters":1}}`.replace("P", plan))
+  tab.store(:local, "muted", "true")
+  tab.visit("/")
+  expect stars_shown(tab) == 2
+
+  open_mountain(tab, "Mirror Lake")
+  run_with(tab, 350)
+  tab.reload()
+  open_mountain(tab, "Cowbell Meadow")
+  expect stars_shown(tab) == 4 and tab.value("Liters in the tank") == "310"
+}
