@@ -1,5 +1,7 @@
+import json
 import test_tabs { BrowserTab, css, open_blank_tab, open_tab, wait }
 import ../helpers { enter, open_mountain, post_height, run_with }
+import ../rules/plan { solution }
 
 with test_tabs
 
@@ -142,4 +144,43 @@ test "one unreadable entry doesn't cost the other mountains their plans and star
   tab.reload()
   open_mountain(tab, "Cowbell Meadow")
   expect stars_shown(tab) == 4 and tab.value("Liters in the tank") == "310"
+}
+
+type Entry = sound | missing | out_of_range | wrong_length | replaced(json.Sample)
+
+// Writes the record as the page does, with each mountain's entry in the state that's asked for.
+fn write_record(entries: [Entry], sound_text: fn(Mountain) -> Text) -> Text {
+  var members = List<Text>()
+  for i, on in Mountain.all {
+    text = match entries[i] {
+      :sound => sound_text(on)
+      :missing => continue
+      :out_of_range => sound_text(on).replace(`"liters":`, `"liters":-`)
+      :wrong_length => sound_text(on).replace(`"heights":[`, `"heights":[0,`)
+      :replaced(sample) => sample.tree().json()
+    }
+
+    members.push("{json.quote(on.name)}:{text}")
+  }
+
+  "\{" + members.join(",") + "}"
+}
+
+test "a mountain's plan and stars depend on its own entries alone" (
+  drafted: [Entry; 6],
+  recorded: [Entry; 6],
+) {
+  set_time_limit(120s)
+  tab = open_blank_tab()
+  tab.store(:local, "drafts", write_record(drafted, on => json.encode(solution(on))))
+  deliveries = write_record(recorded, on => json.encode(Best { plan: solution(on), stars: 3 }))
+  tab.store(:local, "bests", deliveries)
+  tab.visit("/")
+  for i, on in Mountain.all {
+    open_mountain(tab, on.site().title)
+    liters = if drafted[i] is :sound { Int(solution(on).liters) } else { on.site().order.piano_kg }
+    stars = if recorded[i] is :sound { 3 } else { 0 }
+    expect tab.value("Liters in the tank") == "{liters}"
+    expect tab.name_of(css("[aria-selected=true] .stars")) == "{stars} of 3 stars"
+  }
 }
