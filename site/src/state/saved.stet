@@ -1,4 +1,5 @@
 // What the browser keeps between visits. Plans and bests are filed under their mountain's name.
+import json { Json }
 import storage
 import ../rules/attempt { Attempt }
 import ../rules/mountain { Mountain }
@@ -6,8 +7,23 @@ import ../rules/plan { Plan }
 import ../rules/record { Best }
 
 live last_opened = storage.slot<Text>("mountain", "")
-live drafts = storage.slot("drafts", Map<Text, Plan>())
-live bests = storage.slot("bests", Map<Text, Best>())
+live drafts = storage.slot("drafts", Map<Text, Plan>(), from_text: read_record<Plan>)
+live bests = storage.slot("bests", Map<Text, Best>(), from_text: read_record<Best>)
+
+// Reading it by `decode_saved` is what has Stet check later changes to the saved types.
+fn read_record<T: Json + Owned>(text: Str) -> Map<Text, T>? {
+  json.decode_saved<Map<Text, T>>(text) catch _ { return readable_entries<T>(text) }
+}
+
+// A damaged entry costs the other mountains nothing.
+fn readable_entries<T: Json + Owned>(text: Str) -> Map<Text, T>? {
+  var readable = Map<Text, T>()
+  for name, entry in try json.try_decode<Map<Text, json.RawJson>>(text) {
+    if json.try_decode<T>(entry.text()) is some(value) { readable[name] = value }
+  }
+
+  readable
+}
 
 // Each saved best is run again only when the record changes, and not whenever it's drawn.
 live replayed = Mountain.all.map(on => record.best_on(@bests.value, on))

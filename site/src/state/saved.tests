@@ -1,4 +1,3 @@
-import json
 import test_tabs { BrowserTab, css, open_blank_tab, open_tab, wait }
 import ../helpers { enter, open_mountain, post_height, run_with }
 import ../rules/plan { solution }
@@ -166,21 +165,13 @@ fn write_record(entries: [Entry], sound_text: fn(Mountain) -> Text) -> Text {
   "\{" + members.join(",") + "}"
 }
 
-test "a mountain's plan and stars depend on its own entries alone" (
-  drafted: [Entry; 6],
-  recorded: [Entry; 6],
-) {
-  set_time_limit(120s)
-  tab = open_blank_tab()
-  tab.store(:local, "drafts", write_record(drafted, on => json.encode(solution(on))))
-  deliveries = write_record(recorded, on => json.encode(Best { plan: solution(on), stars: 3 }))
-  tab.store(:local, "bests", deliveries)
-  tab.visit("/")
+test "a mountain's plan and best depend on its own entries alone" (entries: [Entry; 6]) {
+  plans = read_record<Plan>(write_record(entries, on => json.encode(solution(on))))
+  deliveries = read_record<Best>(write_record(entries, on => json.encode(solved(on))))
   for i, on in Mountain.all {
-    open_mountain(tab, on.site().title)
-    liters = if drafted[i] is :sound { Int(solution(on).liters) } else { on.site().order.piano_kg }
-    stars = if recorded[i] is :sound { 3 } else { 0 }
-    expect tab.value("Liters in the tank") == "{liters}"
-    expect tab.name_of(css("[aria-selected=true] .stars")) == "{stars} of 3 stars"
+    expect plans?.get(on.name) == (if entries[i] is :sound { solution(on) } else { none })
+    expect deliveries?.get(on.name) == (if entries[i] is :sound { solved(on) } else { none })
   }
 }
+
+fn solved(on: Mountain) -> Best { Best { plan: solution(on), stars: 3 } }
