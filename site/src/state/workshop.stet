@@ -30,6 +30,9 @@ pub live frame = playback.frame else Frame { rig: @journey[0], speed: 0, seconds
 // Wherever the plan came from, it can be built here.
 tested claim @draft.fits(@chosen.site())
 
+// Every change starts from the plan that's saved, so none can undo work that this tab hasn't seen.
+tested claim (@before_gesture else @draft) == saved.draft(@chosen)
+
 // The cars are never on a run of some other plan, and a verdict is never another mountain's.
 tested claim if playback.ride is some(ride) { ride.on == @chosen and ride.plan == @draft }
 tested claim if playback.finished is some(ended) { ended.on == @chosen }
