@@ -68,6 +68,17 @@ fn settle() {
   saved.keep_draft(@chosen, @draft)
 }
 
+// Takes up another tab's work. The history goes, or Undo would erase that work.
+pub fn follow_saved() {
+  latest = saved.draft(@chosen)
+  if latest == (@before_gesture else @draft) { return }
+  @grip = none
+  @before_gesture = none
+  @draft = latest
+  @history.clear()
+  rewind_if_changed()
+}
+
 pub fn grab(grip_taken: Grip) {
   finish_gesture()
   @grip = grip_taken
