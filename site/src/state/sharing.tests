@@ -33,3 +33,21 @@ test "a damaged link says so, and leaves the plan alone" {
   expect tab.is_visible("That link doesn't hold a railway that can be built.")
   expect tab.is_disabled("Start over")
 }
+
+test "looking at a friend's railway doesn't cost the player their own" {
+  tab = open_tab("/")
+  enter(tab, "Liters in the tank", "123")
+  tab.visit("/?plan=meadow_13_75_99_144_186_212_261_274")
+  tab.reload()
+  expect tab.value("Liters in the tank") == "123"
+}
+
+test "Undo still brings back the player's own railway after a look at another mountain" {
+  tab = open_tab("/")
+  enter(tab, "Liters in the tank", "123")
+  tab.visit("/?plan=meadow_13_75_99_144_186_212_261_274")
+  tab.click("One liter more")
+  for title in ["Mirror Lake", "Cowbell Meadow"] { open_mountain(tab, title) }
+  for _ in 0..2 { tab.press("ctrl+z") }
+  expect tab.value("Liters in the tank") == "123"
+}
