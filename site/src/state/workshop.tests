@@ -1,5 +1,7 @@
+import random
 import test_tabs { css, open_tab, wait }
 import ../helpers { enter, open_mountain, post_height, verdict }
+import ../rules/plan_code
 
 with test_tabs
 
@@ -31,4 +33,46 @@ test "a change in another tab calls off a run of the old plan" {
   second.click("One liter more")
   wait(20s)
   expect verdict(first) == [] and first.value("Liters in the tank") == "311"
+}
+
+type Move = fill | start_over | follow_link | change_mountain | reload | undo_all
+
+// Plans are told apart by their liters. `own` is what the player last chose on each of the first
+// two mountains, and `at_load` is what that was when the page was loaded.
+test "only the player's own changes replace a plan, and all of a visit's can be undone" {
+  set_time_limit(120s)
+  var rng = random.new(each(1, 2, 3, 4)), at = 0, own = [200, 280], at_load = [200, 280]
+  tab = open_tab("/")
+  for turn in 0..24 {
+    on = Mountain.all[at]
+    match Move.all[rng.below(Move.all.size)] {
+      :fill => {
+        tab.type("Fill the tank", "{turn}")
+        own[at] = turn
+      }
+      :start_over => if tab.is_enabled("Start over") {
+        tab.click("Start over")
+        own[at] = on.site().order.piano_kg
+      }
+      :follow_link => {
+        tab.visit("/?plan={plan_code.write(on, Plan { ..Plan.first(on.site()), liters: 444 })}")
+        at_load = own
+        expect tab.value("Fill the tank") == "444"
+      }
+      :change_mountain => {
+        at = 1 - at
+        open_mountain(tab, Mountain.all[at].site().title)
+      }
+      :reload => {
+        tab.reload()
+        at_load = own
+        expect tab.value("Fill the tank") == "{own[at]}"
+      }
+      :undo_all => {
+        while tab.is_enabled("Undo") { tab.click("Undo") }
+        own[at] = at_load[at]
+        expect tab.value("Fill the tank") == "{own[at]}"
+      }
+    }
+  }
 }
