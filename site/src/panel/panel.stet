@@ -80,7 +80,7 @@ view TrackControls() {
       <button
         class="ghost icon small"
         aria-label="Undo"
-        disabled={not workshop.history.can_undo()}
+        disabled={not workshop.can_undo}
         on.click={workshop.step_back()}
       >
         <Icon name={icons.undo_2}/>
@@ -88,7 +88,7 @@ view TrackControls() {
       <button
         class="ghost icon small"
         aria-label="Redo"
-        disabled={not workshop.history.can_redo()}
+        disabled={not workshop.can_redo}
         on.click={workshop.step_forward()}
       >
         <Icon name={icons.redo_2}/>

@@ -8,7 +8,14 @@ import ../rules/record { Best }
 import ./workshop
 
 live last_opened = storage.slot<Text>("mountain", "")
-live drafts = storage.slot("drafts", Map<Text, Plan>(), from_text: read_record<Plan>, on.outside_change: workshop.follow_saved())
+
+live drafts = storage.slot(
+  "drafts",
+  Map<Text, Plan>(),
+  from_text: read_record<Plan>,
+  on.outside_change: workshop.follow_saved(),
+)
+
 live bests = storage.slot("bests", Map<Text, Best>(), from_text: read_record<Best>)
 
 // Reading it by `decode_saved` is what has Stet check later changes to the saved types.

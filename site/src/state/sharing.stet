@@ -29,6 +29,8 @@ pub fn open_link() {
 
   workshop.open(on)
   if plan == workshop.draft { return }
-  workshop.adopt(plan)
-  toasts.show("Opened a shared railway. Undo brings back your own.")
+  workshop.show_shared(plan)
+  toasts.show(
+    "Opened a shared railway. Undo brings back your own, and a change saves this one over it."
+  )
 }

@@ -51,3 +51,21 @@ test "Undo still brings back the player's own railway after a look at another mo
   for _ in 0..2 { tab.press("ctrl+z") }
   expect tab.value("Liters in the tank") == "123"
 }
+
+test "a friend's railway stays in its tab while the player works on their own in another" {
+  own = open_tab("/")
+  shared = open_tab("/?plan=meadow_13_75_99_144_186_212_261_274")
+  own.click("One liter more")
+  expect own.value("Liters in the tank") == "201" and shared.value("Liters in the tank") == "274"
+  shared.click("Undo")
+  expect shared.value("Liters in the tank") == "201"
+}
+
+test "a change to a friend's railway is saved, and undoing it saves the player's own again" {
+  (key, kept) = each(("tab", "275"), ("ctrl+z", "200"))
+  tab = open_tab("/?plan=meadow_13_75_99_144_186_212_261_274")
+  tab.click("One liter more")
+  tab.press(key)
+  tab.reload()
+  expect tab.value("Liters in the tank") == kept
+}

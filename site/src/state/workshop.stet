@@ -1,6 +1,6 @@
 // The mountain that's open, and the plan that's being made for it.
-import extra/undo
 import ../rules/attempt { Attempt }
+import ../rules/bench { Bench }
 import ../rules/mountain { Mountain }
 import ../rules/plan { Change, Plan, PostIndex }
 import ../rules/rig
@@ -15,13 +15,16 @@ pub type Handle = post(PostIndex) | trip(Size)
 pub data Grip { handle: Handle, pointer: Int, offset_x: F64, offset_y: F64 }
 
 pub var chosen = saved.last_mountain()
-pub var draft = saved.draft(saved.last_mountain())
 pub var grip: Grip? = none
-pub var history = undo.History<Plan>.new()
 
-// While a handle or a slider is being dragged, this is the plan from before that began.
-var before_gesture: Plan? = none
+var benches = Mountain.all.map(on => Bench(saved.draft(on)))
 
+// While a handle or a slider is being dragged, this is the plan as far as it has got.
+var dragged: Plan? = none
+
+pub live draft = @dragged else @benches[Int(@chosen)].shown()
+pub live can_undo = @benches[Int(@chosen)].can_undo()
+pub live can_redo = @benches[Int(@chosen)].can_redo()
 pub live site = @chosen.site()
 pub live track = @draft.track(@site)
 pub live journey = rig.journey(@draft.liters, @draft.trips)
@@ -31,7 +34,7 @@ pub live frame = playback.frame else Frame { rig: @journey[0], speed: 0, seconds
 tested claim @draft.fits(@chosen.site())
 
 // Every change starts from the plan that's saved, so none can undo work that this tab hasn't seen.
-tested claim (@before_gesture else @draft) == saved.draft(@chosen)
+tested claim Mountain.all.all(on => @benches[Int(on)].own() == saved.draft(on))
 
 // The cars are never on a run of some other plan, and a verdict is never another mountain's.
 tested claim if playback.ride is some(ride) { ride.on == @chosen and ride.plan == @draft }
@@ -41,8 +44,6 @@ pub fn open(next: Mountain) {
   if next == @chosen { return }
   finish_gesture()
   @chosen = next
-  @draft = saved.draft(next)
-  @history.clear()
   playback.forget()
   saved.keep_mountain(next)
 }
@@ -65,17 +66,18 @@ fn rewind_if_changed() {
 
 fn settle() {
   rewind_if_changed()
-  saved.keep_draft(@chosen, @draft)
+  own = @benches[Int(@chosen)].own()
+  if own != saved.draft(@chosen) { saved.keep_draft(@chosen, own) }
 }
 
-// Takes up another tab's work. The history goes, or Undo would erase that work.
+// Takes up what another tab has saved.
 pub fn follow_saved() {
-  latest = saved.draft(@chosen)
-  if latest == (@before_gesture else @draft) { return }
-  @grip = none
-  @before_gesture = none
-  @draft = latest
-  @history.clear()
+  if @benches[Int(@chosen)].own() != saved.draft(@chosen) {
+    @grip = none
+    @dragged = none
+  }
+
+  for on in Mountain.all { @benches[Int(on)].follow(saved.draft(on)) }
   rewind_if_changed()
 }
 
@@ -86,22 +88,21 @@ pub fn grab(grip_taken: Grip) {
 
 // Makes one of a gesture's many changes, which Undo will take back together.
 pub fn adjust(change: Change) {
-  if @before_gesture is none { @before_gesture = @draft }
-  @draft.apply(change, @site)
+  var changed = @draft
+  changed.apply(change, @site)
+  @dragged = changed
   rewind_if_changed()
 }
 
 pub fn finish_gesture() {
   @grip = none
-  before = @before_gesture.take() else return
-  if before == @draft { return }
-  @history.record(before)
+  reached = @dragged.take() else return
+  @benches[Int(@chosen)].change_to(reached)
   settle()
 }
 
 pub fn cancel_drag() {
-  if @grip.take() is none { return }
-  @draft = @before_gesture.take() else return
+  if @grip.take() is not none { @dragged = none }
 }
 
 pub fn make(change: Change) {
@@ -113,17 +114,24 @@ pub fn make(change: Change) {
 // Replaces the whole plan, as one step that can be undone.
 pub fn adopt(other: Plan) {
   finish_gesture()
-  @before_gesture = @draft
-  @draft = other
+  @benches[Int(@chosen)].change_to(other)
+  settle()
+}
+
+pub fn show_shared(shared: Plan) {
   finish_gesture()
+  @benches[Int(@chosen)].show_shared(shared)
+  settle()
 }
 
 pub fn step_back() {
   finish_gesture()
-  if @history.undo(edit @draft) { settle() }
+  @benches[Int(@chosen)].undo()
+  settle()
 }
 
 pub fn step_forward() {
   finish_gesture()
-  if @history.redo(edit @draft) { settle() }
+  @benches[Int(@chosen)].redo()
+  settle()
 }
