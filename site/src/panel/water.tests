@@ -51,3 +51,14 @@ test "a slider's setting is saved as soon as it's let go" {
   tab.reload()
   expect tab.value("Liters in the tank") == "321"
 }
+
+test "an interrupted touch on a slider doesn't leave a load that's shown but not saved" {
+  tab = open_tab("/")
+  tab.finger_down("Fill the tank", 85.0, 8.0)
+  tab.finger_move("Fill the tank", 160.0, 8.0)
+  expect tab.value("Liters in the tank") != "200"
+  tab.cancel_touch()
+  shown = tab.value("Liters in the tank")
+  tab.reload()
+  expect tab.value("Liters in the tank") == shown
+}
