@@ -1,5 +1,5 @@
 import random
-import test_tabs { css, open_tab, wait }
+import test_tabs { BrowserTab, css, open_tab, wait }
 import ../helpers { enter, open_mountain, post_height, verdict }
 import ../rules/plan_code
 
@@ -75,4 +75,47 @@ test "only the player's own changes replace a plan, and all of a visit's can be 
       }
     }
   }
+}
+
+// The plan as its controls show it, on a mountain that has one trip.
+fn settings(tab: BrowserTab) -> (Text?, List<Text>) {
+  sliders = ["Fill the tank", "Place of trip 1", "Size of trip 1"]
+  (post_height(tab, 2), sliders.map(it => tab.value(it)))
+}
+
+const draggables: List<Text> = [
+  "[aria-label='Post 2'] .knob",
+  ".trip .knob",
+  "[aria-label='Fill the tank']",
+  "[aria-label='Place of trip 1']",
+  "[aria-label='Size of trip 1']",
+]
+
+// Touches the middle of something, and moves up and to the right without letting go.
+fn begin_touch(tab: BrowserTab, selector: Str) {
+  (box, page) = (tab.bounding_box(css(selector)), tab.bounding_box(css(".page")))
+  (x, y) = (box.x + box.width / 2.0 - page.x, box.y + box.height / 2.0 - page.y)
+  tab.finger_down(css(".page"), x, y)
+  tab.finger_move(css(".page"), x + 20.0, y)
+  tab.finger_move(css(".page"), x + 40.0, y - 5.0)
+}
+
+type Ending = let_go | interrupted | escaped
+
+test "every drag is saved if it's let go, and taken back if it's called off" {
+  set_time_limit(120s)
+  tab = open_tab("/")
+  tab.click("Add a trip")
+  before = settings(tab)
+  begin_touch(tab, each(draggables))
+  during = settings(tab)
+  expect during != before
+
+  ending = each(Ending.all)
+  if ending == :escaped { tab.press("escape") }
+  if ending == :interrupted { tab.cancel_touch() } else { tab.finger_up() }
+  expected = if ending == :let_go { during } else { before }
+  expect settings(tab) == expected
+  tab.reload()
+  expect settings(tab) == expected
 }
