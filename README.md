@@ -23,6 +23,7 @@ There are six mountains. A delivery earns a star for each goal that it meets, in
 - A trip dumps its liters at once, or whatever is left. It stands at a whole percentage of the track, so it slides a little when that's reshaped. Trips at one place make one splash, which is labeled with all that they dumped.
 - Arriving at exactly the marked speed is a crash. Speeds are shown rounded down and times rounded up, just as they're judged.
 - A run is shown at least three times faster than life. Changing the plan or the mountain calls it off, and it then counts for nothing.
+- Escape, or a touch that's interrupted, takes a drag back. A slider that's still held begins a new drag if it's moved again.
 - A link's railway is shown in place of your own, which a reload or Undo brings back. Once you change it, it's saved as yours. Each mountain has its own Undo, until you reload.
 - Tabs share each mountain's plan. A change in one shows in the others, and clears their Undo for that mountain.
 - Of two deliveries with as many stars, the later is kept as the best. A saved best is run again to see what it's worth, whatever stars were saved with it.

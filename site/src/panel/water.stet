@@ -113,6 +113,7 @@ view Slider(amount: Int, high: Int, low: Int = 0, on.slide: Int, ...input) {
     value={amount}
     on.input={on.slide(value)}
     on.change={workshop.finish_gesture()}
+    on.pointercancel={workshop.cancel_drag()}
     ...
   />
 }

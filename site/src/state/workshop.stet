@@ -72,11 +72,7 @@ fn settle() {
 
 // Takes up what another tab has saved.
 pub fn follow_saved() {
-  if @benches[Int(@chosen)].own() != saved.draft(@chosen) {
-    @grip = none
-    @dragged = none
-  }
-
+  if @benches[Int(@chosen)].own() != saved.draft(@chosen) { cancel_drag() }
   for on in Mountain.all { @benches[Int(on)].follow(saved.draft(on)) }
   rewind_if_changed()
 }
@@ -102,7 +98,8 @@ pub fn finish_gesture() {
 }
 
 pub fn cancel_drag() {
-  if @grip.take() is not none { @dragged = none }
+  @grip = none
+  @dragged = none
 }
 
 pub fn make(change: Change) {
