@@ -1,5 +1,5 @@
 import test_tabs { css, open_tab }
-import ../helpers { begin_drag, enter, open_mountain }
+import ../helpers { begin_drag, enter, gauges, open_mountain }
 
 with test_tabs
 
@@ -61,4 +61,14 @@ test "an interrupted touch on a slider doesn't leave a load that's shown but not
   shown = tab.value("Liters in the tank")
   tab.reload()
   expect tab.value("Liters in the tank") == shown
+}
+
+test "a number that was left in the field doesn't overrule a later touch on the slider" {
+  tab = open_tab("/")
+  tab.type("Liters in the tank", "123")
+  tab.finger_down("Fill the tank", 85.0, 8.0)
+  tab.finger_move("Fill the tank", 250.0, 8.0)
+  tab.finger_up()
+  tab.tap("Release the brake")
+  expect gauges(tab)[4] == "500 L"
 }
