@@ -119,3 +119,20 @@ test "every drag is saved if it's let go, and taken back if it's called off" {
   tab.reload()
   expect settings(tab) == expected
 }
+
+test "of a typed number and a touch on any slider, the later wins and neither is lost" {
+  set_time_limit(120s)
+  pairs = [("Liters in the tank", "Fill the tank"), ("Liters for trip 1", "Size of trip 1")]
+  (field, its_slider) = each(pairs)
+  touched = each(pairs).1
+  tab = open_tab("/")
+  tab.click("Add a trip")
+  tab.type(field, "123")
+  begin_touch(tab, "[aria-label='{touched}']")
+  tab.finger_up()
+  slid_to = tab.value(touched)
+  tab.tap("Stuck? Ask the foreman")
+  expect tab.value(touched) == slid_to and slid_to != "123"
+  expected = if touched == its_slider { slid_to } else { "123" }
+  expect tab.value(field) == expected and tab.value(its_slider) == expected
+}
