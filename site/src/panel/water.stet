@@ -25,6 +25,7 @@ pub view TankControls() {
         <Icon name={icons.minus}/>
       </button>
       <Slider
+        id="load"
         aria-label="Fill the tank"
         high={workshop.site.tank}
         amount={@liters}
@@ -74,6 +75,7 @@ view TripRow(index: Size, trip: Trip) {
     <span>"after"</span>
     // The tank travels from right to left, so this slider does too.
     <Slider
+      id="place-{index}"
       dir="rtl"
       aria-label="Place of {@name}"
       aria-valuetext={@distance}
@@ -92,6 +94,7 @@ view TripRow(index: Size, trip: Trip) {
     </button>
     <span>"dump"</span>
     <Slider
+      id="size-{index}"
       aria-label="Size of {@name}"
       high={workshop.site.tank}
       amount={trip.liters}
@@ -105,12 +108,16 @@ view TripRow(index: Size, trip: Trip) {
   </div>
 }
 
-view Slider(amount: Int, high: Int, low: Int = 0, on.slide: Int, ...input) {
+// A finger's drag leaves the focus where it was. So the slider takes it, and a number that was left
+// in a field is entered before the drag, and not over it.
+view Slider(id: HtmlName, amount: Int, high: Int, low: Int = 0, on.slide: Int, ...input) {
   <input
     type="range"
+    id={id}
     min={low}
     max={high}
     value={amount}
+    on.pointerdown={Window.focus(id)}
     on.input={on.slide(value)}
     on.change={workshop.finish_gesture()}
     on.pointercancel={workshop.cancel_drag()}
