@@ -30,3 +30,9 @@ test "a splash is drawn at its trip, and a trip beyond the stall makes none" {
   expect tab.attribute(css(".trip.struck"), "transform") == "translate(943.5 212.8)"
   expect tab.attribute(css(".splash"), "transform") == "translate(943.5 166.8)"
 }
+
+test "the labels of neighboring trips can both be read" {
+  tab = run_stairs("60_500_61_400")
+  labels = tab.bounding_boxes(css(".splash text"))
+  expect labels.size == 2 and not labels[0].overlaps(labels[1])
+}
