@@ -1,3 +1,4 @@
+import random
 import test_tabs { BrowserTab, css, open_tab }
 import ../helpers { gauges, run_with }
 
@@ -35,4 +36,24 @@ test "the labels of neighboring trips can both be read" {
   tab = run_stairs("60_500_61_400")
   labels = tab.bounding_boxes(css(".splash text"))
   expect labels.size == 2 and not labels[0].overlaps(labels[1])
+}
+
+test "wherever the trips stand, each label is in the picture and hides no other figure" {
+  set_time_limit(120s)
+  first = each(1, 30, 60, 80, 92)
+  var rng = random.new(u32(first))
+  places = [first, first + 1 + rng.below(3), first + 4 + rng.below(4)]
+  tab = run_stairs("{places[0]}_10_{places[1]}_100_{places[2]}_1100")
+  for width in [1280, 720, 360] {
+    tab.resize(width, 800)
+    picture = tab.bounding_box(css(".scene"))
+    labels = tab.bounding_boxes(css(".splash text"))
+    figures = tab.bounding_boxes(css(".knob, .speed-sign circle, .gauges"))
+    expect labels.size == 3
+    for i, label in labels {
+      expect not (figures + labels[..i]).any(other => other.overlaps(label))
+      expect picture.x <= label.x and label.x + label.width <= picture.x + picture.width
+      expect picture.y <= label.y and label.y + label.height <= picture.y + picture.height
+    }
+  }
 }
