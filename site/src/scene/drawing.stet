@@ -30,6 +30,8 @@ pub fn post_top(post: Int, decimeters: Int) -> Spot {
   spot(Point { x: mountain.post_x(post), y: mountain.meters(decimeters) })
 }
 
+pub fn speed_sign(site: Site) -> Spot { on_ground(site, 93.5).plus(0.0, 44.0) }
+
 // The `points` of a polyline or a polygon.
 pub fn outline(spots: [Spot]) -> Text {
   spots.map(it => "{it.x.to_fixed(1)},{it.y.to_fixed(1)}").join(" ")

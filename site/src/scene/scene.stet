@@ -8,6 +8,7 @@ import ../state/workshop
 import ./cars
 import ./drawing
 import ./handles
+import ./labels
 import ./railway
 import ./scenery
 import ./signs
@@ -64,11 +65,14 @@ view Cars(rig: Rig) {
 }
 
 view Splashes(traveled: Step) {
-  for splash in rig.splashes(workshop.draft.liters, workshop.draft.trips, traveled)
-      key splash.tank_at {
+  live made = rig.splashes(workshop.draft.liters, workshop.draft.trips, traveled)
+  live middles = labels.place(@made, workshop.draft, workshop.site, workshop.track)
+
+  for i, splash in @made key splash.tank_at {
     <signs.Splash
       from={drawing.spot(workshop.track.points[splash.tank_at])}
       liters={splash.liters}
+      label={@middles[i]}
     />
   }
 }

@@ -5,7 +5,7 @@ import ../rules/run { Outcome }
 import ./drawing { Spot }
 
 pub view SpeedSign(site: Site) {
-  <g class="speed-sign" transform={drawing.on_ground(site, 93.5).plus(0.0, 44.0).translation()}>
+  <g class="speed-sign" transform={drawing.speed_sign(site).translation()}>
     <path d="M0 0v46"/>
     <circle r="24"/>
     <text class="limit" y="3">{(F64(site.order.speed_limit) / 100.0).to_fixed(1)}</text>
@@ -13,7 +13,7 @@ pub view SpeedSign(site: Site) {
   </g>
 }
 
-pub view Splash(from: Spot, liters: Int) {
+pub view Splash(from: Spot, liters: Int, label: Spot) {
   <g class="splash" transform={from.translation()}>
     for i in 0..18 {
       <circle
@@ -23,7 +23,7 @@ pub view Splash(from: Spot, liters: Int) {
         style.animation-delay="{i * 22}ms"
       />
     }
-    <text x="54" y={drawing.trip_stem + 7.0}>"−{liters} L"</text>
+    <text x={label.x - from.x} y={label.y - from.y + 6.0}>"−{liters} L"</text>
   </g>
 }
 

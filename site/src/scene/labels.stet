@@ -1,0 +1,60 @@
+// Finds room for each splash's label, where it hides no handle, no other label and not the sign.
+import ../rules/mountain { Site }
+import ../rules/plan { Plan }
+import ../rules/rig { Splash }
+import ../rules/track { Track }
+import ./drawing { Spot }
+
+data Area { middle: Spot, width: F64, height: F64 }
+
+fn Area.overlaps(self, other: Area) -> Bool {
+  (@middle.x - other.middle.x).abs() * 2.0 < @width + other.width
+    and (@middle.y - other.middle.y).abs() * 2.0 < @height + other.height
+}
+
+fn Area.is_in_picture(self) -> Bool {
+  @width / 2.0 <= @middle.x <= drawing.width - @width / 2.0
+    and @height / 2.0 <= @middle.y <= drawing.height - @height / 2.0
+}
+
+// The middle of each label. A label never moves when a later splash is made.
+pub fn place(splashes: [Splash], plan: Plan, site: Site, track: Track) -> List<Spot> {
+  var taken = figures(plan, site, track), middles = List<Spot>()
+  for splash in splashes {
+    badge = drawing.spot(track.points[splash.tank_at]).plus(0.0, drawing.trip_stem)
+    label = room_near(badge, taken)
+    middles.push(label.middle)
+    taken.push(label)
+  }
+
+  middles
+}
+
+// These are their sizes on a phone, where scene.css draws them largest.
+fn figures(plan: Plan, site: Site, track: Track) -> List<Area> {
+  var areas = plan.trips.map(trip => {
+    Area { middle: drawing.trip_badge(track, trip).plus(0.0, -6.0), width: 46.0, height: 62.0 }
+  })
+
+  for i, height in plan.heights {
+    areas.push(Area { middle: drawing.post_top(i, height), width: 42.0, height: 42.0 })
+  }
+
+  areas + [Area { middle: drawing.speed_sign(site).plus(0.0, 16.0), width: 86.0, height: 86.0 }]
+}
+
+fn room_near(badge: Spot, taken: [Area]) -> Area {
+  var free = List<Area>()
+  for column in -10..=10 {
+    for row in -1..=8 {
+      middle = badge.plus(F64(column) * 22.0, F64(row) * 13.0)
+      label = Area { middle, width: 82.0, height: 24.0 }
+      if label.is_in_picture() and not taken.any(it => it.overlaps(label)) { free.push(label) }
+    }
+  }
+
+  // The rails rise to the right, so that side has more room.
+  wanted = badge.plus(50.0, 0.0)
+  free.min_by(it => (it.middle.x - wanted.x).hypot(it.middle.y - wanted.y))
+    else panic("a mountain's few trips can't fill all the room round one of them")
+}
