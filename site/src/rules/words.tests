@@ -18,3 +18,8 @@ test "the foreman only suggests what can still be done" {
   expect advice_on(:meadow, 500, [Trip { place: 99, liters: 5 }]).contains("dump more")
   expect advice_on(:meadow, 310, []).contains("faster")
 }
+
+test "the foreman doesn't ask for more water when the tank has to start uphill" {
+  uphill = Plan { heights: [37, 75, 113, 150, 188, 225, 320], liters: 200, trips: [] }
+  expect not advice(Attempt(uphill, :meadow), Mountain.meadow.site()).contains("Add water")
+}
