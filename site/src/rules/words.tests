@@ -1,3 +1,4 @@
+import ./helpers { generated_plan }
 import ./mountain { Mountain }
 import ./plan { Plan }
 import ./rig { Liters, Trip }
@@ -22,4 +23,22 @@ test "the foreman only suggests what can still be done" {
 test "the foreman doesn't ask for more water when the tank has to start uphill" {
   uphill = Plan { heights: [37, 75, 113, 150, 188, 225, 320], liters: 200, trips: [] }
   expect not advice(Attempt(uphill, :meadow), Mountain.meadow.site()).contains("Add water")
+}
+
+test "after a stall, following the foreman's advice on water gets the piano farther" (
+  on: Mountain,
+  seed: u32,
+) {
+  (site, tried) = (on.site(), Attempt(generated_plan(on, seed), on))
+  said = advice(tried, site)
+  var followed = copy tried.plan
+  if said.contains("Add water") {
+    followed.apply(:fill(site.tank), site)
+  } else if said.contains("dump less") {
+    for edit trip in followed.trips { trip.liters = 0 }
+  } else {
+    return
+  }
+
+  expect Attempt(followed, on).meters_climbed() > tried.meters_climbed()
 }
