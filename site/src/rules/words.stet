@@ -1,6 +1,7 @@
 // How figures are written, and what the foreman says after a run.
 import ./attempt { Attempt, Goal }
 import ./mountain { Site }
+import ./plan { Plan }
 import ./pulls
 
 pub fn meters(distance: F64) -> Text { "{distance.to_fixed(1)} m" }
@@ -55,8 +56,20 @@ fn stall_cause(tried: Attempt, site: Site) -> Text {
   "There the piano pulls {force(there.piano)}, and the tank only {force(there.water)}."
 }
 
+// The foreman tries a remedy before he offers it, since on some tracks no water would help.
 fn stall_remedy(tried: Attempt, site: Site) -> Str {
-  if tried.run.last().rig.dumped > 0 { return "Dump later, or dump less." }
-  if tried.plan.liters < site.tank { return "Add water, or steepen the track under the tank." }
-  "The tank is full, so steepen the track under it, or ease the piano's climb."
+  if gets_farther(Plan { ..tried.plan, trips: [] }, tried) { return "Dump later, or dump less." }
+  if tried.plan.liters == site.tank {
+    return "The tank is full, so steepen the track under it, or ease the piano's climb."
+  }
+
+  if gets_farther(Plan { ..tried.plan, liters: site.tank }, tried) {
+    return "Add water, or steepen the track under the tank."
+  }
+
+  "Even a full tank gets no farther, so steepen the track under it, or ease the piano's climb."
+}
+
+fn gets_farther(other: Plan, tried: Attempt) -> Bool {
+  other.run(tried.on.site()).last().rig.piano_at > tried.run.last().rig.piano_at
 }
