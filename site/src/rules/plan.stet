@@ -3,7 +3,7 @@ import json { Json }
 import ./curve
 import ./mountain { Height, Site, post_count }
 import ./rig { Liters, Place, Trip }
-import ./run { Run }
+import ./run { Finite, Run }
 import ./track { Track }
 
 // These are for each square meter between the track and the ground, seen from the side.
@@ -82,7 +82,7 @@ pub fn Plan.run(self, site: Site) -> Run { Run(@track(site), site.order, @liters
 // What the trestles and the cuttings cost, measured in strips a meter wide.
 pub fn Plan.francs(self, site: Site) -> Int {
   profile = @profile(site)
-  var francs = 0.0
+  var francs: Finite = 0.0
   for strip in 0..track.width.to_int_clamped() {
     share = (F64(strip) + 0.5) / track.width
     gap = curve.height_at(profile, share) - site.ground_at(share)

@@ -7,10 +7,13 @@ import ./track { Track, steps }
 // judged, so a piano can't seem to be under the limit and still hit the buffers.
 pub type Speed = Int where it >= 0
 
+// A NaN would never stall, and would round to a speed, a time or a cost that's under any limit.
+pub type Finite = F64 where it.is_finite()
+
 // What the hotel has ordered, and the speed that's marked on its platform.
 pub data Order { piano_kg: Int, speed_limit: Speed }
 
-pub data Frame { rig: Rig, speed: Speed, seconds: F64 }
+pub data Frame { rig: Rig, speed: Speed, seconds: Finite }
 
 pub type Outcome = delivered | stalled | crashed
 
@@ -120,7 +123,7 @@ fn roll(journey: [Rig], track: Track, piano_kg: Int) -> List<Frame> {
       it.speed == rounded_down(speed_at(journey, track, piano_kg, i))
     }
 
-    next_squared = speed * speed + 2.0 * pulls.acceleration(rig, track, piano_kg) * stride
+    next_squared: Finite = speed * speed + 2.0 * pulls.acceleration(rig, track, piano_kg) * stride
     prove runs_out(journey, track, piano_kg, step) == (next_squared <= 0.0)
     if rig.piano_at < steps and next_squared <= 0.0 {
       frames.push(Frame { rig, speed: 0, seconds })
