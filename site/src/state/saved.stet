@@ -46,6 +46,9 @@ pub fn draft(on: Mountain) -> Plan {
   Plan.first(on.site())
 }
 
+// Takes in a save of another tab's that this one hasn't yet heard of.
+pub fn catch_up() { @drafts.read_again() }
+
 pub fn keep_draft(on: Mountain, plan: Plan) { @drafts.change(it => it[on.name] = copy plan) }
 
 pub fn best(on: Mountain) -> Best? { @replayed[Int(on)] }

@@ -90,7 +90,9 @@ pub fn adjust(change: Change) {
   rewind_if_changed()
 }
 
+// Every change begins here, so this is where the tab makes sure that it's up to date.
 pub fn finish_gesture() {
+  saved.catch_up()
   @grip = none
   reached = @dragged.take() else return
   @benches[Int(@chosen)].change_to(reached)

@@ -136,3 +136,21 @@ test "of a typed number and a touch on any slider, the later wins and neither is
   expected = if touched == its_slider { slid_to } else { "123" }
   expect tab.value(field) == expected and tab.value(its_slider) == expected
 }
+
+test "a tab that missed another's save takes it up at its own next change" {
+  tab = open_tab("/")
+  lake = `{"lake":{"heights":[12,28,52,88,144,218,302],"liters":123,"trips":[]}}`
+  tab.store(:local, "drafts", lake, is_heard: false)
+  tab.click("One liter more")
+  expect tab.value("Liters in the tank") == "201" and tab.is_enabled("Undo")
+  open_mountain(tab, "Mirror Lake")
+  expect tab.value("Liters in the tank") == "123"
+}
+
+test "changes add up, and can be undone, while nothing can be saved" {
+  tab = open_tab("/")
+  tab.set_storage_full(true)
+  for button in ["One liter more", "One liter more", "One liter more", "Undo"] { tab.click(button) }
+  for title in ["Mirror Lake", "Cowbell Meadow"] { open_mountain(tab, title) }
+  expect tab.value("Liters in the tank") == "202"
+}
