@@ -41,7 +41,7 @@ fn joules_released(track: Track, rig: Rig) -> F64 {
   9.81 * (fallen - 1200.0 * (piano.y + 0.01 * piano.x))
 }
 
-test "on any track, the speed is what the energy allows" (posts: [Meters; 3], loaded: Load) {
+fn expect_energy_balance(posts: [Meters; 3], loaded: Load) {
   track = Track([0.0] + posts.map(height => F64(height)) + [45.0])
   run = Run(track, upright, loaded, [])
   for frame in run.frames[..run.frames.size - 1] {
@@ -52,6 +52,15 @@ test "on any track, the speed is what the energy allows" (posts: [Meters; 3], lo
   if run.outcome == :stalled {
     expect joules_released(track, rig.journey(loaded, [])[run.frames.size]) < 1.0
   }
+}
+
+test "on any track, the speed is what the energy allows" (posts: [Meters; 3], loaded: Load) {
+  expect_energy_balance(posts, loaded)
+}
+
+test "sharp bends don't slow or stall a piano that has the energy to go on" {
+  expect_energy_balance([1, 43, 0], 171)
+  expect_energy_balance([43, 2, 1], 899)
 }
 
 test "no track lifts a piano that outweighs the water" (
