@@ -5,14 +5,9 @@ import ./helpers { generated_plan }
 import ./mountain { Mountain }
 import ./plan { Plan }
 import ./pulls
-import ./track { Track }
 
-// The balance takes each step as straight, where the code measures it along the curve. A meter's
-// difference is worth at most 2 g to the square of the speed, and no more is allowed for a step.
-fn curve_allowance(track: Track, step: Int) -> F64 {
-  chords = [step, 499 - step].map(i => track.points[i].distance_to(track.points[i + 1]))
-  2.0 * 9.81 * chords.sum(chord => (track.length / 500.0 - chord).abs())
-}
+// This is only for the rounding of floats.
+const tolerance = 1e-9
 
 // A trip's place is a percentage, and 1% is five steps.
 fn liters_aboard(plan: Plan, step: Int) -> Int {
@@ -47,10 +42,7 @@ test "through every dump, the cars go as fast and as far as the energy allows" (
 ) {
   plan = generated_plan(on, seed)
   (frames, squares) = (Attempt(plan, on).run.frames, squared_speeds(plan, on))
-  track = plan.track(on.site())
-  var tolerance = 1e-9
   for step, frame in frames {
-    if step < 500 { tolerance += curve_allowance(track, step) }
     expect frame.rig.aboard == liters_aboard(plan, step)
     expect squares[step] > squared(frame.speed) - tolerance
     if step == frames.size - 1 and step < 500 {
