@@ -13,7 +13,7 @@ const survey_pieces = 1600
 // A place on the track. The valley station is 0, and the summit platform is `steps`.
 pub type Step = Int where 0 <= it <= steps
 
-// The sine and the cosine of the track's angle, looking toward the summit.
+// The sine and the cosine of the track's angle, averaged over a step and looking toward the summit.
 pub data Slope { sine: F64, cosine: F64 }
 
 pub type Track { pub readonly points: List<Point>, pub readonly length: F64 }
@@ -52,7 +52,9 @@ pub fn Track.meters(self, step_count: Int) -> F64 { @length * F64(step_count) / 
 pub fn Track.slope_above(self, step: Step) -> Slope {
   lower = min(step, steps - 1)
   (from, to) = (@points[lower], @points[lower + 1])
-  length = from.distance_to(to)
+
+  // This is along the rails, as the cars go. The straight line would make or lose energy in bends.
+  length = @meters(1)
   Slope { sine: (to.y - from.y) / length, cosine: (to.x - from.x) / length }
 }
 
