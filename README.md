@@ -16,16 +16,23 @@ It's a puzzle in HTML and SVG, written in Stet. Stet's pages are experimental, a
 
 There are six mountains. A delivery earns a star for each goal that it meets, in water, time and cost. The piano plays a tune as fast as it travels, the foreman has a hint if you're stuck, and any railway can be shared as a link. The browser keeps each mountain's plan and its best delivery. The logbook has a mountain's last twelve runs, until you reload.
 
+## Questions for the owner
+
+- **Should a run fail where the rope would go slack?** The brief says that the cars always travel equal distances, so the rope pushes where it has to. `/?plan=meadow_-10_150_40_80_120_160_190_283` earns two stars while pushing for a quarter of the way. None of the six known three-star plans needs that.
+- **Should a friend's railway earn stars?** It does, and with as many stars it replaces your own best plan. The alternative is to count only plans that you've changed.
+- **Should the keyboard be able to hold a post?** Holding one shows where the tank is as the piano passes it, and Granite Knuckle's hint asks for that. With keys, the same picture comes from a graph, in steps of 1%.
+
 ## Where the brief was silent
 
 - An empty car weighs 900 kg, and rolling friction is 1%. The rope weighs nothing and stays taut, there's no air resistance, and the cars pass each other halfway.
 - The track is cut into 500 equal steps of about 20 cm. If the cars can't finish a step, a ratchet holds them at its start, and the piano has stalled.
 - A trip dumps its liters at once, or whatever is left. It stands at a whole percentage of the track, so it slides a little when that's reshaped. Trips at one place make one splash, which is labeled with all that they dumped.
 - Arriving at exactly the marked speed is a crash. Speeds are shown rounded down and times rounded up, just as they're judged.
+- After a stall, the foreman suggests more water or less dumping only if that gets the piano farther.
 - A run is shown at least three times faster than life. Changing the plan or the mountain calls it off, and it then counts for nothing.
 - Escape, or a touch that's interrupted, takes a drag back. A slider that's still held begins a new drag if it's moved again.
 - A link's railway is shown in place of your own, which a reload or Undo brings back. Once you change it, it's saved as yours. Each mountain has its own Undo, until you reload.
-- Tabs share each mountain's plan. A change in one shows in the others, and clears their Undo for that mountain.
+- Tabs share each mountain's plan. A change in one shows in the others, and clears their Undo for that mountain. If two tabs save within a few milliseconds, one save may be lost.
 - Of two deliveries with as many stars, the later is kept as the best. A saved best is run again to see what it's worth, whatever stars were saved with it.
 - A saved plan or best that can't be read is dropped, and the other mountains keep theirs. If a whole record isn't a JSON object, every mountain starts without it.
 
@@ -38,22 +45,24 @@ These hold for every track, load and set of trips. They're about the rules in si
 - **A delivery counts if, and only if, the piano reaches the platform below its own mountain's marked speed.** A plan is run with its own track, water and trips, and that mountain's piano. Laying the track through the posts is only tested.
 - The cars start at rest, take every step that they have the speed to finish, and stall at the first that they haven't. Until then, each speed follows from the one before and their acceleration, and they never stall where they're gaining speed. Working out the pulls, the acceleration and the time is only tested.
 - A delivery earns one star for each goal that it meets, and any other run earns none. Working out the time and the cost that are held against the goals is only tested.
-- A saved best counts exactly when its plan can be built and delivers, and then for the stars that this plan earns.
+- A saved best that has been read counts exactly when its plan can be built and delivers, and then for the stars that this plan earns.
 - A delivery goes on record with its own plan and stars, unless one with more stars is there. Nothing else in the record changes, so no run takes away a delivery or a star. Storing the record in the browser, and adding it up for the tally, are only tested.
+- Showing a friend's railway leaves your own plan as it was, until you change theirs. That a link is opened this way, that your own plan is the one saved, and what Undo brings back, are only tested.
 - A mountain's first plan is within its limits, and moving a post, filling the tank or changing a trip keeps a plan within them. That each makes the change that was asked for is only tested.
 
 ## What's checked as the page runs
 
 - A plan from a link or from storage is checked against its mountain's limits, and passed over if it breaks them. It's proved that no link or saved best gets around that check. For a saved draft that's only tested, and so is that a good link or draft is accepted.
-- Every plan is checked once more before it's run. Only a bug could fail that check, so it panics.
+- Every plan is checked once more before it's run, and each speed, time and cost has to be a finite number. Only a bug could fail those checks, so they panic. It isn't proved that a run never panics.
 
 ## What's only tested
 
-- The motion, against cases worked by hand, and against an energy balance that follows every dump. That uses plans generated within each mountain's own limits, which deliver, stall and crash on all six. The same plans check each step's time, and that the pulls explain each change of speed. No generated track lifts a piano with only its own weight in water.
+- The motion, against cases worked by hand, and against an exact energy balance that follows every dump. That uses plans generated within each mountain's own limits, which deliver, stall and crash on all six. The same plans check each step's time, and that the pulls explain each change of speed. No generated track lifts a piano with only its own weight in water.
 - On those plans, the rails pass through the posts, and the two cars' distances along them agree to a millimeter. On far rougher tracks, each step's length is right to within 0.5%.
 - Costs. Every mountain begins unsolved and has a three-star plan, and every hint delivers its piano.
 - What the page shows: the gauges, verdicts, graphs, cars, rope, splashes, stars, tally and logbook are read back and compared with figures that were worked out separately.
-- After every event in the page's tests, the plan fits its mountain, the cars aren't on another plan's run, and the verdict isn't another mountain's.
+- After every event in the page's tests, the plan fits its mountain, each mountain's own plan is the one that's saved, the cars aren't on another plan's run, and the verdict isn't another mountain's.
+- That the foreman's advice on water helps after a stall, and that a splash's label hides no handle, no other label and not the marked speed.
 - Dragging, touch, keys, interrupted gestures and runs, Undo, links, forged, damaged or full storage, two tabs at once, and a phone's width.
 
 The tunes' notes are tested, but nothing checks the sound that comes out.
