@@ -18,13 +18,13 @@ There are six mountains. A delivery earns a star for each goal that it meets, in
 
 ## Questions for the owner
 
-- **Should a run fail where the rope would go slack?** The brief says that the cars always travel equal distances, so the rope pushes where it has to. `/?plan=meadow_-10_150_40_80_120_160_190_283` earns two stars while pushing for a quarter of the way. None of the six known three-star plans needs that.
 - **Should a friend's railway earn stars?** It does, and with as many stars it replaces your own best plan. The alternative is to count only plans that you've changed.
 - **Should the keyboard be able to hold a post?** Holding one shows where the tank is as the piano passes it, and Granite Knuckle's hint asks for that. With keys, the same picture comes from a graph, in steps of 1%.
 
 ## Where the brief was silent
 
-- An empty car weighs 900 kg, and rolling friction is 1%. The rope weighs nothing and stays taut, there's no air resistance, and the cars pass each other halfway.
+- An empty car weighs 900 kg, and rolling friction is 1%. The rope weighs nothing, there's no air resistance, and the cars pass each other halfway.
+- A run never fails for slack rope. The cars always travel equal distances, so the rope pushes where it has to.
 - The track is cut into 500 equal steps of about 20 cm. If the cars can't finish a step, a ratchet holds them at its start, and the piano has stalled.
 - A trip dumps its liters at once, or whatever is left. It stands at a whole percentage of the track, so it slides a little when that's reshaped. Trips at one place make one splash, which is labeled with all that they dumped.
 - Arriving at exactly the marked speed is a crash. Speeds are shown rounded down and times rounded up, just as they're judged.
