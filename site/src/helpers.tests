@@ -22,6 +22,10 @@ pub fn enter(tab: BrowserTab, field: Str, text: Str) {
 
 pub fn run_with(tab: BrowserTab, liters: Int) {
   enter(tab, "Liters in the tank", "{liters}")
+  run_to_end(tab)
+}
+
+pub fn run_to_end(tab: BrowserTab) {
   tab.click("Release the brake")
   if tab.is_visible("Skip to the end") { tab.click("Skip to the end") }
 }
@@ -29,3 +33,11 @@ pub fn run_with(tab: BrowserTab, liters: Int) {
 pub fn verdict(tab: BrowserTab) -> List<Text> { tab.texts(css(".verdict h2")) }
 
 pub fn gauges(tab: BrowserTab) -> List<Text> { tab.texts(css(".gauges dd")) }
+
+// The stars on the open mountain's tab, or none if it has no tick.
+pub fn stars_on_record(tab: BrowserTab) -> Int? {
+  stars = tab.count(css("[aria-selected=true] .star.earned"))
+  if tab.count(css("[aria-selected=true] .tick")) == 1 { return stars }
+  expect stars == 0
+  none
+}

@@ -1,5 +1,7 @@
-import test_tabs { css, open_tab }
-import ../helpers { enter, open_mountain, run_with }
+import test_tabs { BrowserTab, css, open_tab }
+import ../helpers {
+  enter, open_mountain, post_height, run_to_end, run_with, stars_on_record, verdict,
+}
 
 with test_tabs
 
@@ -68,4 +70,53 @@ test "a change to a friend's railway is saved, and undoing it saves the player's
   tab.press(key)
   tab.reload()
   expect tab.value("Liters in the tank") == kept
+}
+
+const friends_link = "/?plan=meadow_13_75_99_144_186_212_261_274"
+
+fn is_said_to_be_shared(tab: BrowserTab) -> Bool {
+  tab.has_text(css(".verdict"), "A shared railway, so this run isn't counted.")
+}
+
+test "running a friend's railway leaves the player's best plan" {
+  set_time_limit(120s)
+  tab = open_tab("/")
+  for post in 1..=7 {
+    tab.press_in(css("[aria-label='Post {post}']"), "shift+down")
+  }
+
+  run_with(tab, 300)
+  expect verdict(tab) == ["Delivered at 2.88 m/s"] and stars_on_record(tab) == 3
+
+  tab.visit(friends_link)
+  run_to_end(tab)
+  expect verdict(tab) == ["Delivered at 1.37 m/s"]
+  expect tab.texts(css(".goals .met b")) == ["274 L", "25.8 s", "684 fr"]
+  tab.reload()
+  for button in ["Start over", "Go back to my best plan"] { tab.click(button) }
+  expect tab.value("Liters in the tank") == "300" and post_height(tab, 1) == "2.7 m"
+}
+
+test "a friend's railway earns nothing until it has been changed and run again" {
+  tab = open_tab(friends_link)
+  run_to_end(tab)
+  expect tab.count(css(".logbook tbody tr"), showing: "Delivered at 1.37 m/s") == 1
+  expect stars_on_record(tab) is none and is_said_to_be_shared(tab)
+  tab.click("One liter more")
+  expect stars_on_record(tab) is none and is_said_to_be_shared(tab)
+
+  run_to_end(tab)
+  expect verdict(tab) == ["Delivered at 1.46 m/s"] and not is_said_to_be_shared(tab)
+  expect stars_on_record(tab) == 3
+  tab.reload()
+  expect stars_on_record(tab) == 3
+}
+
+test "a link to the player's own plan counts" {
+  tab = open_tab("/")
+  enter(tab, "Liters in the tank", "300")
+  tab.visit("/?plan=meadow_37_75_113_150_188_225_262_300")
+  run_to_end(tab)
+  expect stars_on_record(tab) == 2 and not is_said_to_be_shared(tab)
+  expect tab.texts(css(".goals .met span")) == ["Load at most 320 L", "Spend at most 800 fr"]
 }
