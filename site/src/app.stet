@@ -7,8 +7,13 @@ import ./graphs/graphs { Graphs }
 import ./logbook { Logbook }
 import ./masthead { Masthead }
 import ./panel/panel { Panel }
+import ./rules/record
 import ./scene/stage { Stage }
+import ./state/saved
 import ./state/sharing
+
+// No run reaches the record but by `keep_if_best`, which takes only the player's own.
+claim never uses record.keep_best except [saved.keep_if_best]
 
 task open_shared_plan { sharing.open_link() }
 

@@ -53,4 +53,9 @@ pub fn keep_draft(on: Mountain, plan: Plan) { @drafts.change(it => it[on.name] =
 
 pub fn best(on: Mountain) -> Best? { @replayed[Int(on)] }
 
-pub fn keep_if_best(tried: Attempt) { @bests.change(it => record.keep_best(edit it, tried)) }
+pub fn keep_if_best(tried: Attempt) {
+  // A run goes on record only if its plan is the player's own saved plan for that mountain.
+  proved require tried.plan == draft(tried.on)
+
+  @bests.change(it => record.keep_best(edit it, tried))
+}

@@ -1,3 +1,4 @@
+import random
 import test_tabs { BrowserTab, css, open_tab }
 import ../helpers {
   enter, open_mountain, post_height, run_to_end, run_with, stars_on_record, verdict,
@@ -119,4 +120,40 @@ test "a link to the player's own plan counts" {
   run_to_end(tab)
   expect stars_on_record(tab) == 2 and not is_said_to_be_shared(tab)
   expect tab.texts(css(".goals .met span")) == ["Load at most 320 L", "Spend at most 800 fr"]
+}
+
+fn stored_bests(tab: BrowserTab) -> Text { tab.stored(:local, "bests") else `{}` }
+
+type Move = fill | follow_link | undo | restore | fill_in_other_tab
+
+// All of these loads earn two stars on the meadow's first track, so each run that counts replaces
+// the best. There are few of them, so that a link is often the player's own plan.
+test "a run counts exactly when its plan is the saved one, however it became so" {
+  set_time_limit(120s)
+  var rng = random.new(each(1, 2, 3))
+  (tab, other) = (open_tab("/"), open_tab("/"))
+  tab.click("Turn the sound off")
+  for _ in 0..12 {
+    liters = 300 + rng.below(3)
+    match Move.all[rng.below(Move.all.size)] {
+      :fill => tab.type("Fill the tank", "{liters}")
+      :follow_link => tab.visit("/?plan=meadow_37_75_113_150_188_225_262_{liters}")
+      :undo => tab.press("ctrl+z")
+      :restore => if tab.is_visible("Restore run 1") { tab.click("Restore run 1") }
+      :fill_in_other_tab => other.type("Fill the tank", "{liters}")
+    }
+
+    // The other tab follows no link, so it shows the player's own plan.
+    (shown, own) = (tab.value("Fill the tank"), other.value("Fill the tank"))
+    before = stored_bests(tab)
+    run_to_end(tab)
+    is_delivered = shown != "200"
+    expect is_said_to_be_shared(tab) == (is_delivered and shown != own)
+    expect other.value("Fill the tank") == own
+    if is_delivered and shown == own {
+      expect stars_on_record(other) == 2 and other.is_disabled("Go back to my best plan")
+    } else {
+      expect stored_bests(tab) == before
+    }
+  }
 }
