@@ -18,7 +18,6 @@ There are six mountains. A delivery earns a star for each goal that it meets, in
 
 ## Questions for the owner
 
-- **Should a friend's railway earn stars?** It does, and with as many stars it replaces your own best plan. The alternative is to count only plans that you've changed.
 - **Should the keyboard be able to hold a post?** Holding one shows where the tank is as the piano passes it, and Granite Knuckle's hint asks for that. With keys, the same picture comes from a graph, in steps of 1%.
 
 ## Where the brief was silent
@@ -32,13 +31,15 @@ There are six mountains. A delivery earns a star for each goal that it meets, in
 - A run is shown at least three times faster than life. Changing the plan or the mountain calls it off, and it then counts for nothing.
 - Escape, or a touch that's interrupted, takes a drag back. A slider that's still held begins a new drag if it's moved again.
 - A link's railway is shown in place of your own, which a reload or Undo brings back. Once you change it, it's saved as yours. Each mountain has its own Undo, until you reload.
+- A run goes on record only if its plan is your own saved plan for that mountain, however it became so: by a change, by Restore in the logbook, or because a link holds the very plan that you have.
+- A friend's railway still runs, is logged, and shows its verdict and the goals that it meets. If it delivers, the verdict says that it's shared and isn't counted. Once you change it the next run counts, but the earlier one still doesn't. Bests that are already saved stand.
 - Tabs share each mountain's plan. A change in one shows in the others, and clears their Undo for that mountain. If two tabs save within a few milliseconds, one save may be lost.
-- Of two deliveries with as many stars, the later is kept as the best. A saved best is run again to see what it's worth, whatever stars were saved with it.
+- Of two deliveries of your own with as many stars, the later is kept as the best. A saved best is run again to see what it's worth, whatever stars were saved with it.
 - A saved plan or best that can't be read is dropped, and the other mountains keep theirs. If a whole record isn't a JSON object, every mountain starts without it.
 
 ## What's proved
 
-These hold for every track, load and set of trips. They're about the rules in site/src/rules, and say nothing of what's drawn, or of a call that panics.
+These hold for every track, load and set of trips. They're about the rules, which are nearly all in site/src/rules, and say nothing of what's drawn, or of a call that panics.
 
 - **The rope's length never changes.** At every step of a run, the piano has climbed as many steps as the tank has descended. That the steps are equally long on the curved rails is only tested.
 - **Water aboard plus water dumped is the whole liters loaded,** at every step, and neither is ever negative. What's been dumped is what the trips so far asked for, until the tank is dry. The splashes add up to just that, with one for each place where water left.
@@ -46,7 +47,8 @@ These hold for every track, load and set of trips. They're about the rules in si
 - The cars start at rest, take every step that they have the speed to finish, and stall at the first that they haven't. Until then, each speed follows from the one before and their acceleration, and they never stall where they're gaining speed. Working out the pulls, the acceleration and the time is only tested.
 - A delivery earns one star for each goal that it meets, and any other run earns none. Working out the time and the cost that are held against the goals is only tested.
 - A saved best that has been read counts exactly when its plan can be built and delivers, and then for the stars that this plan earns.
-- A delivery goes on record with its own plan and stars, unless one with more stars is there. Nothing else in the record changes, so no run takes away a delivery or a star. Storing the record in the browser, and adding it up for the tally, are only tested.
+- Only a run of your own saved plan reaches the record, from anywhere in the page. That every such run does reach it, and what the verdict says, are only tested.
+- A delivery that reaches the record is kept with its own plan and stars, unless one with more stars is there. Nothing else in the record changes, so no run takes away a delivery or a star. Storing the record in the browser, and adding it up for the tally, are only tested.
 - Showing a friend's railway leaves your own plan as it was, until you change theirs. That a link is opened this way, that your own plan is the one saved, and what Undo brings back, are only tested.
 - A mountain's first plan is within its limits, and moving a post, filling the tank or changing a trip keeps a plan within them. That each makes the change that was asked for is only tested.
 

@@ -1,5 +1,5 @@
 import test_tabs { css, open_tab, wait }
-import ./helpers { open_mountain, run_with }
+import ./helpers { open_mountain, run_with, take_over }
 
 with test_tabs
 
@@ -44,7 +44,7 @@ test "the shortcuts wait while the help is open" {
 test "the last delivery totals up all the mountains" {
   tab = open_tab("/")
   run_with(tab, 310)
-  tab.visit("/?plan=staircase_66_96_191_223_274_327_355_1152_53_318_65_654_73_342")
+  take_over(tab, "/?plan=staircase_66_96_191_223_274_327_355_1152_53_318_65_654_73_342")
   run_with(tab, 1152)
   expect tab.texts(css(".tally")) == ["2 of 6 pianos delivered, for 5 stars"]
   expect tab.texts(css(".splash text")) == ["−318 L", "−654 L", "−180 L"]

@@ -20,6 +20,12 @@ pub fn enter(tab: BrowserTab, field: Str, text: Str) {
   tab.press("tab")
 }
 
+// Opens a link, and makes its plan the player's own by changing it and changing it back.
+pub fn take_over(tab: BrowserTab, link: Str) {
+  tab.visit(link)
+  for button in ["One liter more", "One liter less"] { tab.click(button) }
+}
+
 pub fn run_with(tab: BrowserTab, liters: Int) {
   enter(tab, "Liters in the tank", "{liters}")
   run_to_end(tab)

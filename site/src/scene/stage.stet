@@ -38,6 +38,7 @@ view Verdict(ended: Attempt) {
     </h2>
     <p>{words.advice(ended, workshop.site)}</p>
     if @is_delivered {
+      if not playback.was_counted { <p><b>"A shared railway, so this run isn't counted."</b></p> }
       <footer>
         <Stars count={ended.stars.size}/>
         if workshop.chosen.next() is some(next) {

@@ -3,6 +3,7 @@
 import ../rules/attempt { Attempt }
 import ../sound/speaker
 import ../sound/tunes
+import ./saved
 import ./workshop
 
 // Runs are shown faster than life, and a crawl is hurried further so that nobody has to sit it out.
@@ -15,6 +16,9 @@ pub var is_playing = false
 
 // The last run that reached its end. It's kept while the plan is changed, to compare with.
 pub var finished: Attempt? = none
+
+// Whether that run was of the player's own plan. Making the plan theirs later doesn't change this.
+pub var was_counted = false
 
 var clock = 0.0
 
@@ -29,12 +33,14 @@ pub fn start(take attempt: Attempt) {
 }
 
 pub fn finish() {
+  // Whose plan this is goes by what's saved now, even if this tab hasn't heard of it.
+  saved.catch_up()
   if not @is_playing { return }
   attempt = @ride else return
   @clock = attempt.run.last().seconds
   @is_playing = false
   @finished = attempt
-  workshop.count_run(attempt)
+  @was_counted = workshop.count_run(attempt)
   speaker.play_quickly(tunes.flourish(attempt.run.outcome))
 }
 

@@ -1,5 +1,5 @@
 import test_tabs { BrowserTab, css, open_blank_tab, open_tab, wait }
-import ../helpers { enter, open_mountain, post_height, run_with }
+import ../helpers { enter, open_mountain, post_height, run_with, take_over }
 import ../rules/plan { solution }
 
 with test_tabs
@@ -93,7 +93,7 @@ test "a saved best that doesn't deliver isn't shown, and doesn't keep out a real
 test "a saved best has the stars that its plan earns, and can be beaten" {
   tab = open_with_best(310, each(0, 2, 3, 99))
   expect tab.name_of(css("[aria-selected=true] .stars")) == "2 of 3 stars"
-  tab.visit("/?plan=meadow_13_75_99_144_186_212_261_274")
+  take_over(tab, "/?plan=meadow_13_75_99_144_186_212_261_274")
   run_with(tab, 274)
   expect stars_shown(tab) == 3 and tab.is_disabled("Go back to my best plan")
 }
@@ -104,7 +104,7 @@ test "the final tally counts only what the saved plans earn" {
     (310, "2 of 6 pianos delivered, for 5 stars"),
   )
   tab = open_with_best(liters, 99)
-  tab.visit("/?plan=staircase_66_96_191_223_274_327_355_1152_53_318_65_654_73_342")
+  take_over(tab, "/?plan=staircase_66_96_191_223_274_327_355_1152_53_318_65_654_73_342")
   run_with(tab, 1152)
   expect tab.texts(css(".tally")) == [tally]
 }
@@ -113,7 +113,7 @@ test "a delivery with fewer stars leaves the best plan, and one with as many rep
   tab = open_with_best(310, 2)
   run_with(tab, 311)
   expect tab.is_disabled("Go back to my best plan")
-  tab.visit("/?plan=meadow_13_75_99_144_186_212_261_274")
+  take_over(tab, "/?plan=meadow_13_75_99_144_186_212_261_274")
   run_with(tab, 274)
   tab.click("Start over")
   run_with(tab, 310)
@@ -125,7 +125,7 @@ test "the game can still be played when nothing can be saved" {
   tab = open_tab("/")
   tab.set_storage_full(true)
   run_with(tab, 310)
-  expect tab.is_visible("Delivered at 3.28 m/s")
+  expect tab.is_visible("Delivered at 3.28 m/s") and stars_shown(tab) == 2
 }
 
 test "one unreadable entry doesn't cost the other mountains their plans and stars" {

@@ -54,9 +54,12 @@ pub fn release_or_skip() {
   playback.start(Attempt(@draft, @chosen))
 }
 
-pub fn count_run(ended: Attempt) {
+// Every run is logged. This returns false for a friend's railway, which counts for nothing more.
+pub fn count_run(ended: Attempt) -> Bool {
   runs.add(ended)
-  saved.keep_if_best(ended)
+  is_own = ended.plan == saved.draft(ended.on)
+  if is_own { saved.keep_if_best(ended) }
+  is_own
 }
 
 // The cars can't stay on a run that was made for some other plan.

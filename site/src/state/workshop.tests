@@ -147,6 +147,18 @@ test "a tab that missed another's save takes it up at its own next change" {
   expect tab.value("Liters in the tank") == "123"
 }
 
+test "a run doesn't count if its plan was saved over, though its tab missed that" {
+  tab = open_tab("/")
+  tab.click("Turn the sound off")
+  enter(tab, "Liters in the tank", "310")
+  tab.click("Release the brake")
+  meadow = `{"meadow":{"heights":[37,75,113,150,188,225,262],"liters":123,"trips":[]}}`
+  tab.store(:local, "drafts", meadow, is_heard: false)
+  tab.click("Skip to the end")
+  expect verdict(tab) == [] and tab.count(css(".tick")) == 0
+  expect tab.value("Liters in the tank") == "123"
+}
+
 test "changes add up, and can be undone, while nothing can be saved" {
   tab = open_tab("/")
   tab.set_storage_full(true)
