@@ -175,3 +175,19 @@ test "a mountain's plan and best depend on its own entries alone" (entries: [Ent
 }
 
 fn solved(on: Mountain) -> Best { Best { plan: solution(on), stars: 3 } }
+
+test "a delivery with a full tank can be read back" {
+  tab = open_tab("/")
+  tab.click("Add a trip")
+  tab.type("Place of trip 1", "60")
+  enter(tab, "Liters for trip 1", "500")
+  run_with(tab, 500)
+  expect tab.is_visible("Delivered at 1.25 m/s")
+  expect tab.texts(css(".goals .met b")) == ["29.7 s", "66 fr"]
+
+  tab.reload()
+  expect tab.count(css(".tick")) == 1 and stars_shown(tab) == 2
+  for button in ["Start over", "Go back to my best plan"] { tab.click(button) }
+  expect tab.value("Liters in the tank") == "500" and tab.value("Liters for trip 1") == "500"
+  expect tab.texts(css(".trip-distance")) == ["55.8 m"]
+}
