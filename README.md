@@ -39,7 +39,7 @@ There are six mountains. A delivery earns a star for each goal that it meets, in
 
 ## What's proved
 
-These hold for every track, load and set of trips. They're about the rules, which are nearly all in site/src/rules, and say nothing of what's drawn, or of a call that panics.
+These hold for every track, load and set of trips. They're about the rules, which are nearly all in site/src/rules, and say nothing of what's drawn. Nor do they rule out a panic, except where they say so.
 
 - **The rope's length never changes.** At every step of a run, the piano has climbed as many steps as the tank has descended. That the steps are equally long on the curved rails is only tested.
 - **Water aboard plus water dumped is the whole liters loaded,** at every step, and neither is ever negative. What's been dumped is what the trips so far asked for, until the tank is dry. The splashes add up to just that, with one for each place where water left.
@@ -48,7 +48,7 @@ These hold for every track, load and set of trips. They're about the rules, whic
 - A delivery earns one star for each goal that it meets, and any other run earns none. Working out the time and the cost that are held against the goals is only tested.
 - A saved best that has been read counts exactly when its plan can be built and delivers, and then for the stars that this plan earns.
 - Only a run of your own saved plan reaches the record, from anywhere in the page. That every such run does reach it, and what the verdict says, are only tested.
-- A delivery that reaches the record is kept with its own plan and stars, unless one with more stars is there. Nothing else in the record changes, so no run takes away a delivery or a star. Storing the record in the browser, and adding it up for the tally, are only tested.
+- A delivery that reaches the record is kept with its own plan and stars, unless one with more stars is there. It can then be read back, with the same plan and stars and without a panic. Nothing else in the record changes, so no run takes away a delivery or a star. Storing the record in the browser, and adding it up for the tally, are only tested.
 - Showing a friend's railway leaves your own plan as it was, until you change theirs. That a link is opened this way, that your own plan is the one saved, and what Undo brings back, are only tested.
 - A mountain's first plan is within its limits, and moving a post, filling the tank or changing a trip keeps a plan within them. That each makes the change that was asked for is only tested.
 

@@ -20,6 +20,10 @@ pub type Attempt {
   claim identical(@track, @plan.track(@on.site()))
   claim identical(@run, Run(@track, @on.site().order, @plan.liters, @plan.trips))
   claim @stars == stars_earned(@plan, @on.site(), @run)
+  // Each of those has passed its checks for finite numbers once, so a replay passes them too.
+  claim @plan.track(@on.site()) returns _
+  claim @plan.run(@on.site()) returns _
+  claim stars_earned(@plan, @on.site(), @run) returns _
 
 pub fn Attempt.new(plan: Plan, on: Mountain) -> Attempt {
   require plan.fits(on.site())

@@ -30,12 +30,12 @@ fn replay(plan: Plan, on: Mountain) -> Best? {
 }
 
 pub fn keep_best(edit bests: Map<Text, Best>, tried: Attempt) {
-  // A delivery is saved with its own plan and stars, unless one with more stars is on record.
+  // A delivery is saved with its own plan and stars, and reads back the same without a panic,
+  // unless one with more stars is on record.
   spec is_outdone = best_on(old bests, tried.on) is some(best) and best.stars > tried.stars.size
   spec earned = Best { plan: tried.plan, stars: tried.stars.size }
   claim if tried.run.outcome == :delivered and not is_outdone {
-    bests.get(tried.on.name) == earned
-      and (if best_on(bests, tried.on) returns replayed { replayed == earned })
+    bests.get(tried.on.name) == earned and best_on(bests, tried.on) == earned
   } else {
     identical(bests, old bests)
   }
@@ -48,7 +48,7 @@ pub fn keep_best(edit bests: Map<Text, Best>, tried: Attempt) {
   // No run ever takes away a delivery or a star.
   claim every on: Mountain {
     if best_on(old bests, on) is some(before) {
-      if best_on(bests, on) returns after { after is some(now) and now.stars >= before.stars }
+      best_on(bests, on) is some(now) and now.stars >= before.stars
     }
   }
 
