@@ -86,3 +86,10 @@ test "distances are marked along the rails, and not across the map" {
   x = tab.attribute(css(".pull-graph .along", text: "80 m"), "x")?.to_float() else panic("no mark")
   expect x.is_near(34.0 + 390.0 * 80.0 / 97.97, 0.1)
 }
+
+test "Alt+Right leaves a graph's figures as they were" {
+  tab = lake_with_trip()
+  for _ in 0..2 { tab.press_in(css(".pull-graph .plot"), "shift+right") }
+  tab.press("alt+right")
+  expect tab.texts(css(".pull-graph .key b")) == ["8.36 kN", "1.93 kN"]
+}

@@ -81,3 +81,15 @@ test "a drag that begins with a number half typed keeps both" {
   tab.pointer_up()
   expect post_height(tab, 4) == "18.0 m" and tab.value("Fill the tank") == "310"
 }
+
+test "an arrow with Alt, Ctrl or Meta doesn't move a post" {
+  tab = open_tab("/")
+  tab.focus(css("[aria-label='Post 4']"))
+  for key in ["alt+left", "ctrl+down", "meta+right", "alt+shift+up"] {
+    tab.press(key)
+    expect post_height(tab, 4) == "15.0 m" and tab.is_disabled("Undo")
+  }
+
+  tab.press("shift+up")
+  expect post_height(tab, 4) == "16.0 m"
+}
