@@ -30,6 +30,7 @@ There are six mountains. A delivery earns a star for each goal that it meets, in
 - After a stall, the foreman suggests more water or less dumping only if that gets the piano farther.
 - A run is shown at least three times faster than life. Changing the plan or the mountain calls it off, and it then counts for nothing.
 - Escape, or a touch that's interrupted, takes a drag back. A slider that's still held begins a new drag if it's moved again.
+- On a post or a graph, an arrow key moves one notch, or ten with Shift. With Alt, Ctrl or Meta it does nothing, and is left to the browser.
 - A link's railway is shown in place of your own, which a reload or Undo brings back. Once you change it, it's saved as yours. Each mountain has its own Undo, until you reload.
 - A run goes on record only if its plan is your own saved plan for that mountain, however it became so: by a change, by Restore in the logbook, or because a link holds the very plan that you have.
 - A friend's railway still runs, is logged, and shows its verdict and the goals that it meets. If it delivers, the verdict says that it's shared and isn't counted. Once you change it the next run counts, but the earlier one still doesn't. Bests that are already saved stand.
@@ -51,6 +52,7 @@ These hold for every track, load and set of trips. They're about the rules, whic
 - A delivery that reaches the record is kept with its own plan and stars, unless one with more stars is there. It can then be read back, with the same plan and stars and without a panic. Nothing else in the record changes, so no run takes away a delivery or a star. Storing the record in the browser, and adding it up for the tally, are only tested.
 - Showing a friend's railway leaves your own plan as it was, until you change theirs. That a link is opened this way, that your own plan is the one saved, and what Undo brings back, are only tested.
 - A mountain's first plan is within its limits, and moving a post, filling the tank or changing a trip keeps a plan within them. That each makes the change that was asked for is only tested.
+- A key with Alt, Ctrl or Meta is never read as a move. That posts and graphs go by that reading, and that the browser still gets the key, are only tested.
 
 ## What's checked as the page runs
 

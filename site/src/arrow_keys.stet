@@ -3,6 +3,7 @@ pub fn nudge(event: KeyEvent) -> Int? {
   // A key with Alt, Ctrl or Meta is the browser's, and moves nothing.
   claim if event.alt or event.ctrl or event.meta { result is none }
 
+  if event.alt or event.ctrl or event.meta { return none }
   direction = match event.key {
     "ArrowUp" | "ArrowRight" => 1
     "ArrowDown" | "ArrowLeft" => -1
