@@ -1,0 +1,63 @@
+import test_tabs { BrowserTab, css, open_tab, wait }
+import ../helpers { enter, gauges, open_mountain }
+
+with test_tabs
+
+// Comes to a post by Tab from the one below, or to the first by Shift+Tab.
+fn tab_to(tab: BrowserTab, post: Int) {
+  if post == 1 {
+    tab.press_in("Post 2", "shift+tab")
+  } else {
+    tab.press_in("Post {post - 1}", "tab")
+  }
+}
+
+// Presses a post, and doesn't let go.
+fn hold(tab: BrowserTab, post: Int) {
+  tab.hover(css("[aria-label='Post {post}'] .knob"))
+  tab.pointer_down()
+}
+
+// Where a car's ghost is, counted in posts. They're drawn 110 apart, from the valley at 105.
+fn ghost(tab: BrowserTab, car: Str) -> F64 {
+  transform = tab.attribute(css(".ghosts .{car}-car"), "transform") else panic("it has no place")
+  x = transform.replace("translate(", "").cut(' ').0.to_float() else panic("that isn't a number")
+  (x - 105.0) / 110.0
+}
+
+// The ghosts' places, if they show, and the graphs' figures.
+fn shown(tab: BrowserTab) -> (List<F64>, List<Text>) {
+  cars: List<Text> = if tab.count(css(".ghosts")) == 1 { ["piano", "tank"] } else { [] }
+  (cars.map(car => ghost(tab, car)), tab.texts(css(".graphs .key b")))
+}
+
+test "Tab to a post shows where the tank is as the piano passes it" {
+  tab = open_tab("/")
+  open_mountain(tab, "Granite Knuckle")
+  hold(tab, 2)
+  held = shown(tab)
+  tab.pointer_up()
+  expect tab.count(css(".ghosts")) == 0
+
+  tab_to(tab, 2)
+  expect shown(tab) == held
+  expect ghost(tab, "piano").is_near(2.0, 0.02) and 5.0 < ghost(tab, "tank") < 6.0
+  expect tab.is_disabled("Undo") and tab.is_disabled("Start over")
+  tab.press("tab")
+  expect ghost(tab, "piano").is_near(3.0, 0.02) and 4.0 < ghost(tab, "tank") < 5.0
+}
+
+test "once the brake is released, the graphs leave the focused post and follow the run" {
+  set_time_limit(120s)
+  tab = open_tab("/")
+  tab.set_frame_rate(5)
+  enter(tab, "Liters in the tank", "300")
+  tab_to(tab, 4)
+  expect tab.count(css(".ghosts")) == 1
+  tab.press("r")
+  wait(2s)
+  expect tab.count(css(".ghosts")) == 0 and tab.is_focused("Post 4")
+  expect tab.texts(css(".speed-graph .key b")) == gauges(tab)[..1]
+  wait(10s)
+  expect tab.texts(css(".speed-graph .key b")) == ["2.88 m/s"]
+}
