@@ -1,5 +1,7 @@
+import random
 import test_tabs { BrowserTab, css, open_tab, wait }
 import ../helpers { enter, gauges, open_mountain }
+import ../rules/mountain { Mountain }
 
 with test_tabs
 
@@ -60,4 +62,77 @@ test "once the brake is released, the graphs leave the focused post and follow t
   expect tab.texts(css(".speed-graph .key b")) == gauges(tab)[..1]
   wait(10s)
   expect tab.texts(css(".speed-graph .key b")) == ["2.88 m/s"]
+}
+
+test "on any mountain, Tab or an arrow shows of a post just what holding it shows" {
+  set_time_limit(120s)
+  on = each(Mountain.all)
+  var rng = random.new(u32(Int(on)))
+  tab = open_tab("/")
+  open_mountain(tab, on.site().title)
+  for key in ["tab", ["up", "down", "shift+left", "shift+right"][rng.below(4)]] {
+    post = 1 + rng.below(7)
+    if key == "tab" { tab_to(tab, post) } else { tab.press_in("Post {post}", key) }
+    by_keys = shown(tab)
+    hold(tab, post)
+    expect by_keys == shown(tab)
+    tab.pointer_up()
+  }
+}
+
+type Move = tab_to | arrow | hold | tap | point_at_graph | leave | release | change_mountain
+
+fn post_shown(tab: BrowserTab) -> Int? { (try shown(tab).0.first()).round().to_int() }
+
+// `keyed` is the post that the keys are showing, which always has the focus.
+test "the keys' post shows until it's ended, except while the pointer asks about another" {
+  set_time_limit(120s)
+  var rng = random.new(each(1, 2, 3)), keyed: Int? = none, at = 0
+  tab = open_tab("/")
+  for _ in 0..30 {
+    post = 1 + rng.below(3)
+    match Move.all[rng.below(Move.all.size)] {
+      :tab_to => {
+        tab_to(tab, post)
+        keyed = post
+      }
+      :arrow => {
+        tab.press_in("Post {post}", "up")
+        keyed = post
+      }
+      :hold => {
+        hold(tab, post)
+        expect post_shown(tab) == post
+        tab.pointer_up()
+        if keyed != post { keyed = none }
+      }
+      :tap => {
+        tab.tap(css("[aria-label='Post {post}'] .knob"))
+        if keyed != post { keyed = none }
+      }
+      :point_at_graph => {
+        // This is the end of the journey, and the summit is one beyond the last post.
+        tab.point_at(css(".pull-graph .plot"), 424.0, 80.0)
+        expect post_shown(tab) == 8
+        tab.hover(css("h1"))
+      }
+      :leave => {
+        tab.focus("Fill the tank")
+        keyed = none
+      }
+      :release => {
+        tab.press("r")
+        if tab.is_visible("Skip to the end") { tab.press("r") }
+        keyed = none
+      }
+      :change_mountain => {
+        // Some browsers leave the focus where it was when a button is clicked.
+        at = 1 - at
+        tab.fire_event(css("[role=tab]", showing: Mountain.all[at].site().title), "click")
+        keyed = none
+      }
+    }
+
+    expect post_shown(tab) == keyed
+  }
 }
