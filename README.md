@@ -16,10 +16,6 @@ It's a puzzle in HTML and SVG, written in Stet. Stet's pages are experimental, a
 
 There are six mountains. A delivery earns a star for each goal that it meets, in water, time and cost. The piano plays a tune as fast as it travels, the foreman has a hint if you're stuck, and any railway can be shared as a link. The browser keeps each mountain's plan and its best delivery. The logbook has a mountain's last twelve runs, until you reload.
 
-## Questions for the owner
-
-- **Should the keyboard be able to hold a post?** Holding one shows where the tank is as the piano passes it, and Granite Knuckle's hint asks for that. With keys, the same picture comes from a graph, in steps of 1%.
-
 ## Where the brief was silent
 
 - An empty car weighs 900 kg, and rolling friction is 1%. The rope weighs nothing, there's no air resistance, and the cars pass each other halfway.
@@ -30,6 +26,7 @@ There are six mountains. A delivery earns a star for each goal that it meets, in
 - After a stall, the foreman suggests more water or less dumping only if that gets the piano farther.
 - A run is shown at least three times faster than life. Changing the plan or the mountain calls it off, and it then counts for nothing.
 - Escape, or a touch that's interrupted, takes a drag back. A slider that's still held begins a new drag if it's moved again.
+- Holding a post shows where both cars are as the piano passes it, in the picture and the graphs, until the pointer lets go. Reaching a post by Tab, or moving it by an arrow key, shows the same until the focus leaves, the brake is released or the mountain changes. Pointing at a graph, or holding a handle, wins while it lasts.
 - On a post or a graph, an arrow key moves one notch, or ten with Shift. With Alt, Ctrl or Meta it does nothing, and is left to the browser.
 - A link's railway is shown in place of your own, which a reload or Undo brings back. Once you change it, it's saved as yours. Each mountain has its own Undo, until you reload.
 - A run goes on record only if its plan is your own saved plan for that mountain, however it became so: by a change, by Restore in the logbook, or because a link holds the very plan that you have.

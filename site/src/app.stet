@@ -9,6 +9,7 @@ import ./masthead { Masthead }
 import ./panel/panel { Panel }
 import ./rules/record
 import ./scene/stage { Stage }
+import ./state/probe
 import ./state/saved
 import ./state/sharing
 
@@ -18,7 +19,14 @@ claim never uses record.keep_best except [saved.keep_if_best]
 task open_shared_plan { sharing.open_link() }
 
 view Page() {
-  <div class="page" on.keydown={commands.press(event)}>
+  <div
+    class="page"
+    on.keydown={
+      probe.set_tabbing(event.key == "Tab")
+      commands.press(event)
+    }
+    on.pointerdown={probe.set_tabbing(false)}
+  >
     <Masthead/>
     <main>
       <tabs.Panel id="mountains" class="game">

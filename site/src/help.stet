@@ -37,7 +37,10 @@ pub view Help() {
         "A delivery earns a star for each goal that it meets, and every mountain has a plan that earns all three."
       </p>
       <h3>"Keys"</h3>
-      <p>"Tab to a post or a graph, and use the arrow keys. Hold Shift for larger steps."</p>
+      <p>
+        "Tab to a post or a graph, and use the arrow keys. Hold Shift for larger steps. "
+        "Reaching a post shows where the tank is as the piano passes it, just as holding it does."
+      </p>
       <shortcuts.Sheet commands={commands.all}/>
       <footer>
         <button class="primary" on.click={@is_open = false}>"Back to the mountain"</button>

@@ -4,6 +4,7 @@ import ../rules/mountain { post_count }
 import ../rules/plan { PostIndex }
 import ../rules/rig { Trip }
 import ../rules/track { steps }
+import ../state/probe
 import ../state/workshop { Grip, Handle }
 import ./drawing { Spot }
 
@@ -73,8 +74,12 @@ pub view PostHandle(index: PostIndex) {
     aria-valuemax={@limits.high}
     aria-valuenow={@height}
     aria-valuetext={@label}
+    on.focus={probe.focus_on(index)}
+    on.blur={probe.key_to(none)}
     on.keydown={
-      if arrow_keys.nudge(event) is some(rise) { workshop.make(:move_post(index, @height + rise)) }
+      rise = arrow_keys.nudge(event) else return
+      workshop.make(:move_post(index, @height + rise))
+      probe.key_to(index)
     }
   >
     <path class="travel" d="M-5 {@height - @limits.high}h10m-5 0V{@height - @limits.low}m-5 0h10"/>

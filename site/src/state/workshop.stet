@@ -6,6 +6,7 @@ import ../rules/plan { Change, Plan, PostIndex }
 import ../rules/rig
 import ../rules/run { Frame }
 import ./playback
+import ./probe
 import ./runs
 import ./saved
 
@@ -45,12 +46,14 @@ pub fn open(next: Mountain) {
   finish_gesture()
   @chosen = next
   playback.forget()
+  probe.key_to(none)
   saved.keep_mountain(next)
 }
 
 pub fn release_or_skip() {
   if playback.is_playing { return playback.finish() }
   finish_gesture()
+  probe.key_to(none)
   playback.start(Attempt(@draft, @chosen))
 }
 
