@@ -1,5 +1,5 @@
 // On Cowbell Meadow, post 4 begins 15 m up, and is drawn at (545, 410).
-import test_tabs { css, open_tab }
+import test_tabs { BoundingBox, BrowserTab, css, open_tab }
 import ../helpers { begin_drag, open_mountain, post_height }
 
 with test_tabs
@@ -92,4 +92,55 @@ test "an arrow with Alt, Ctrl or Meta doesn't move a post" {
 
   tab.press("shift+up")
   expect post_height(tab, 4) == "16.0 m"
+}
+
+fn open_stairs(places: [Int]) -> BrowserTab {
+  trips = "{places[0]}_318_{places[1]}_654_{places[2]}_342"
+  open_tab("/?plan=staircase_66_96_191_223_274_327_355_1152_{trips}")
+}
+
+fn trip_places(tab: BrowserTab) -> List<Text> {
+  List.filled_by(tab.count(css(".trip-row")), i => tab.value("Place of trip {i + 1}"))
+}
+
+// Where each match is, in the picture's own units.
+fn drawn(tab: BrowserTab, selector: Str) -> List<BoundingBox> {
+  picture = tab.bounding_box(css(".scene"))
+  scale = 1200.0 / picture.width
+  tab.bounding_boxes(css(selector)).map(it => {
+    (x, y) = ((it.x - picture.x) * scale, (it.y - picture.y) * scale)
+    BoundingBox { x, y, width: it.width * scale, height: it.height * scale }
+  })
+}
+
+fn expect_whole_drops(tab: BrowserTab) {
+  boxes = drawn(tab, ".trip .knob")
+  expect boxes.size == tab.count(css(".trip-row"))
+  for i, box in boxes {
+    expect not boxes[..i].any(other => other.overlaps(box))
+    expect 0.0 <= box.x <= 1200.0 - box.width and 0.0 <= box.y <= 640.0 - box.height
+  }
+}
+
+test "the drops of close trips are whole, apart and in the picture" {
+  tab = open_stairs(each([60, 60, 61], [1, 1, 1], [99, 99, 99]))
+  for width in [1280, 360] {
+    tab.resize(width, 800)
+    expect_whole_drops(tab)
+  }
+}
+
+test "a press on one of three close drops changes nothing, and a drag moves that trip alone" {
+  tab = open_stairs([60, 60, 61])
+  tab.resize(each(1280, 360), 800)
+  middles = drawn(tab, ".trip .knob").map(it => (it.x + it.width / 2.0, it.y + it.height / 2.0))
+  for middle in middles {
+    begin_drag(tab, middle, middle)
+    tab.pointer_up()
+    expect trip_places(tab) == ["60", "60", "61"]
+  }
+
+  begin_drag(tab, middles[0], (middles[0].0 + 97.0, middles[0].1))
+  tab.pointer_up()
+  expect trip_places(tab) == ["50", "60", "61"]
 }
