@@ -2,7 +2,7 @@
 import random
 import ./mountain { Mountain }
 import ./plan { Plan, solution }
-import ./rig { Trip }
+import ./rig { Place, Trip }
 
 // How far a plan may be from the solution, as a share of the way to its limits.
 const percents = [100, 30, 10, 3]
@@ -28,6 +28,18 @@ pub fn generated_plan(on: Mountain, seed: u32) -> Plan {
   }
 
   drawn
+}
+
+// A generated plan with all the trips that its mountain allows, in any order, close to one place.
+pub fn crowded_plan(on: Mountain, seed: u32, around: Place) -> Plan {
+  var rng = random.new(seed), crowded = Plan { ..generated_plan(on, seed), trips: [] }
+  spread = rng.below(8)
+  for _ in 0..on.site().most_trips {
+    place = (around - spread + rng.below(2 * spread + 1)).clamp(1, 99)
+    crowded.trips.push(Trip { place, liters: 1 })
+  }
+
+  crowded
 }
 
 test "on every mountain, generated plans deliver, stall and crash after a dump" {

@@ -1,6 +1,10 @@
 // On Cowbell Meadow, post 4 begins 15 m up, and is drawn at (545, 410).
+import random
 import test_tabs { BoundingBox, BrowserTab, css, open_tab }
 import ../helpers { begin_drag, open_mountain, post_height }
+import ../rules/helpers as plans
+import ../rules/mountain { Mountain }
+import ../rules/plan_code
 
 with test_tabs
 
@@ -143,4 +147,37 @@ test "a press on one of three close drops changes nothing, and a drag moves that
   begin_drag(tab, middles[0], (middles[0].0 + 97.0, middles[0].1))
   tab.pointer_up()
   expect trip_places(tab) == ["50", "60", "61"]
+}
+
+// The tip, the sides and the foot of a drop, as shares of its box.
+const drop_edges = [(0.5, 0.15), (0.12, 0.62), (0.88, 0.62), (0.5, 0.92)]
+
+test "wherever the trips stand, each drop is whole, and a press on any part of it takes its trip" {
+  set_time_limit(120s)
+  (on, around) = each(
+    (Mountain.staircase, 2),
+    (Mountain.staircase, 13),
+    (Mountain.staircase, 61),
+    (Mountain.staircase, 98),
+    (Mountain.gorge, 38),
+    (Mountain.meadow, 50),
+  )
+  plan = plans.crowded_plan(on, u32(around), around)
+  tab = open_tab("/?plan={plan_code.write(on, plan)}")
+  tab.resize(each(1280, 360), 800)
+  expect_whole_drops(tab)
+  for i, box in drawn(tab, ".trip .knob") {
+    for (across, down) in drop_edges {
+      (x, y) = (box.x + box.width * across, box.y + box.height * down)
+      tab.point_at(css(".scene"), x, y)
+      tab.pointer_down()
+      expect tab.texts(css(".held text")) == ["{i + 1}"]
+
+      // A trip only follows the pointer from side to side.
+      tab.point_at(css(".scene"), x, y - 10.0)
+      tab.pointer_up()
+    }
+  }
+
+  expect trip_places(tab) == plan.trips.map(trip => "{trip.place}")
 }
