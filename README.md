@@ -22,6 +22,7 @@ There are six mountains. A delivery earns a star for each goal that it meets, in
 - A run never fails for slack rope. The cars always travel equal distances, so the rope pushes where it has to.
 - The track is cut into 500 equal steps of about 20 cm. If the cars can't finish a step, a ratchet holds them at its start, and the piano has stalled.
 - A trip dumps its liters at once, or whatever is left. It stands at a whole percentage of the track, so it slides a little when that's reshaped. Trips at one place make one splash, which is labeled with all that they dumped.
+- Every trip has its own drop, whole and inside the picture. Those of close trips stand side by side, each with a stem to its true place. Pressing a drop takes that trip, and a drag moves it as far across as the pointer goes.
 - Arriving at exactly the marked speed is a crash. Speeds are shown rounded down and times rounded up, just as they're judged.
 - After a stall, the foreman suggests more water or less dumping only if that gets the piano farther.
 - A run is shown at least three times faster than life. Changing the plan or the mountain calls it off, and it then counts for nothing.
@@ -64,6 +65,8 @@ These hold for every track, load and set of trips. They're about the rules, whic
 - What the page shows: the gauges, verdicts, graphs, cars, rope, splashes, stars, tally and logbook are read back and compared with figures that were worked out separately.
 - After every event in the page's tests, the plan fits its mountain, each mountain's own plan is the one that's saved, the cars aren't on another plan's run, and the verdict isn't another mountain's.
 - That the foreman's advice on water helps after a stall, and that a splash's label hides no handle, no other label and not the marked speed.
+- That the trips' drops are apart and in the picture, that their stems lead to their trips, and that each can be picked up, on crowded plans at a desk's width and a phone's.
+- That the keys show what holding a post shows, and for how long.
 - Dragging, touch, keys, interrupted gestures and runs, Undo, links, forged, damaged or full storage, two tabs at once, and a phone's width.
 
 The tunes' notes are tested, but nothing checks the sound that comes out.

@@ -1,8 +1,7 @@
 // Turns places on the mountain into places in the picture, whose unit is a decimeter.
 import ../rules/curve { Point }
 import ../rules/mountain { Site, post_count }
-import ../rules/rig { Trip }
-import ../rules/track { Track }
+import ../rules/track
 
 pub const width = 1200.0
 pub const height = 640.0
@@ -14,6 +13,8 @@ const valley = Spot { x: 105.0, y: 560.0 }
 pub data Spot { x: F64, y: F64 }
 
 pub fn Spot.plus(self, x: F64, y: F64) -> Spot { Spot { x: @x + x, y: @y + y } }
+
+pub fn Spot.distance_to(self, other: Spot) -> F64 { (other.x - @x).hypot(other.y - @y) }
 
 pub fn Spot.translation(self) -> Text { "translate({@x.to_fixed(1)} {@y.to_fixed(1)})" }
 
@@ -41,10 +42,3 @@ pub fn meters_across(place: Spot) -> F64 { (place.x - valley.x) / units_per_mete
 
 // The height of a post whose top is drawn here.
 pub fn decimeters_at(top: Spot) -> Int { (valley.y - top.y).round().to_int_clamped() }
-
-// A trip's badge hangs below the rails, where it's clear of the posts' handles.
-pub const trip_stem = 46.0
-
-pub fn trip_badge(line: Track, trip: Trip) -> Spot {
-  spot(line.points[track.steps - trip.step()]).plus(0.0, trip_stem)
-}

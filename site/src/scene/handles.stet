@@ -7,38 +7,53 @@ import ../rules/track { steps }
 import ../state/probe
 import ../state/workshop { Grip, Handle }
 import ./drawing { Spot }
+import ./drops
 
-// A press takes the nearest handle within this many pixels, however small the picture is drawn.
+// A press that isn't on a drop takes the nearest handle within this many pixels, however small the
+// picture is drawn.
 const reach_pixels = 28.0
+
+// The drop that a press has landed on, until that press has bubbled up to the picture.
+var pressed_drop: Handle? = none
 
 fn pointer_spot(event: PointerEvent) -> Spot {
   scale = drawing.width / event.width
   Spot { x: event.x * scale, y: event.y * scale }
 }
 
-fn spot_of(handle: Handle) -> Spot {
+// The spot on the rails that a handle moves. A drop may hang to one side of it.
+fn anchor(handle: Handle) -> Spot {
   match handle {
     :post(i) => drawing.post_top(i, workshop.draft.heights[i])
-    :trip(i) => drawing.trip_badge(workshop.track, workshop.draft.trips[i])
+    :trip(i) => drawing.spot(drops.on_rails(workshop.track, workshop.draft.trips[i]))
   }
 }
 
 fn grip_on(handle: Handle, event: PointerEvent) -> Grip {
-  (middle, pointer) = (spot_of(handle), pointer_spot(event))
-  Grip { handle, pointer: event.id, offset_x: middle.x - pointer.x, offset_y: middle.y - pointer.y }
+  (moved, pointer) = (anchor(handle), pointer_spot(event))
+  Grip { handle, pointer: event.id, offset_x: moved.x - pointer.x, offset_y: moved.y - pointer.y }
 }
 
-fn distance(grip: Grip) -> F64 { grip.offset_x.hypot(grip.offset_y) }
+fn handle_near(event: PointerEvent) -> Handle? {
+  var middles = List<(Handle, Spot)>()
+  for i in 0..post_count { middles.push((:post(i), anchor(:post(i)))) }
+  for i, middle in drops.place(workshop.track, workshop.draft.trips) {
+    middles.push((:trip(i), middle))
+  }
+
+  pointer = pointer_spot(event)
+  (nearest, middle) = try middles.min_by(it => it.1.distance_to(pointer))
+  if middle.distance_to(pointer) <= reach_pixels * drawing.width / event.width {
+    nearest
+  } else {
+    none
+  }
+}
 
 pub fn press(event: PointerEvent) {
+  landed_on = @pressed_drop.take()
   if event.button != 0 or workshop.grip is not none { return }
-  var grips = List<Grip>()
-  for i in 0..post_count { grips.push(grip_on(:post(i), event)) }
-
-  // Of two trips in one place, the later is drawn on top, so it has to win the tie.
-  for i in reverse 0..workshop.draft.trips.size { grips.push(grip_on(:trip(i), event)) }
-  nearest = grips.min_by(distance) else return
-  if distance(nearest) <= reach_pixels * drawing.width / event.width { workshop.grab(nearest) }
+  if (landed_on else handle_near(event)) is some(handle) { workshop.grab(grip_on(handle, event)) }
 }
 
 pub fn is_dragging(event: PointerEvent) -> Bool { workshop.grip?.pointer == event.id }
@@ -52,8 +67,8 @@ pub fn drag(event: PointerEvent) {
   }
 }
 
-fn place_at(badge: Spot) -> Int {
-  traveled = steps - workshop.track.step_at(drawing.meters_across(badge))
+fn place_at(target: Spot) -> Int {
+  traveled = steps - workshop.track.step_at(drawing.meters_across(target))
   (traveled * 100 + steps / 2) / steps
 }
 
@@ -90,21 +105,28 @@ pub view PostHandle(index: PostIndex) {
   </g>
 }
 
-// The panel has sliders for each trip, so its badge is only for the pointer.
-pub view TripHandle(index: Size, trip: Trip, is_struck: Bool) {
+// The line from a drop's middle to its trip's lever.
+pub view TripStem(trip: Trip, middle: Spot, is_struck: Bool) {
+  live lever = drawing.spot(drops.on_rails(workshop.track, trip)).plus(-middle.x, -middle.y)
+
+  <g class="trip" class.struck={is_struck} transform={middle.translation()}>
+    <line class="stem" x2={@lever.x} y2={@lever.y}/>
+    <g transform={@lever.translation()}><path class="lever" d="M0 0v-20"/></g>
+  </g>
+}
+
+// The panel has sliders for each trip, so its drop is only for the pointer.
+pub view TripHandle(index: Size, middle: Spot) {
   <g
     class="handle trip"
     class.held={workshop.grip?.handle == :trip(index)}
-    class.struck={is_struck}
-    transform={drawing.trip_badge(workshop.track, trip).translation()}
+    transform={middle.translation()}
     aria-hidden="true"
   >
-    <g transform="translate(0 {-drawing.trip_stem})">
-      <path class="stem" d="M0 0v{drawing.trip_stem}"/>
-      <path class="lever" d="M0 0v-20"/>
-    </g>
     <circle class="halo" r="24"/>
-    <path class="knob" d="M0-21c5 8 13 14 13 22a13 13 0 0 1-26 0c0-8 8-14 13-22z"/>
-    <text y="7">"{index + 1}"</text>
+    <g on.pointerdown={@pressed_drop = :trip(index)}>
+      <path class="knob" d="M0-21c5 8 13 14 13 22a13 13 0 0 1-26 0c0-8 8-14 13-22z"/>
+      <text y="7">"{index + 1}"</text>
+    </g>
   </g>
 }

@@ -149,6 +149,14 @@ test "a press on one of three close drops changes nothing, and a drag moves that
   expect trip_places(tab) == ["50", "60", "61"]
 }
 
+// Whether this is the box of a line between two spots, give or take the line's own width.
+fn joins(box: BoundingBox, from: Spot, to: Spot) -> Bool {
+  box.x.is_near(min(from.x, to.x), 2.0)
+    and box.y.is_near(min(from.y, to.y), 2.0)
+    and (box.x + box.width).is_near(max(from.x, to.x), 2.0)
+    and (box.y + box.height).is_near(max(from.y, to.y), 2.0)
+}
+
 // The tip, the sides and the foot of a drop, as shares of its box.
 const drop_edges = [(0.5, 0.15), (0.12, 0.62), (0.88, 0.62), (0.5, 0.92)]
 
@@ -166,7 +174,12 @@ test "wherever the trips stand, each drop is whole, and a press on any part of i
   tab = open_tab("/?plan={plan_code.write(on, plan)}")
   tab.resize(each(1280, 360), 800)
   expect_whole_drops(tab)
+  stems = drawn(tab, ".trip .stem")
   for i, box in drawn(tab, ".trip .knob") {
+    true_place = drawing.spot(plan.track(on.site()).points[500 - plan.trips[i].place * 5])
+    middle = Spot { x: box.x + box.width / 2.0, y: box.y + box.height * 0.6 }
+    expect joins(stems[i], middle, true_place)
+
     for (across, down) in drop_edges {
       (x, y) = (box.x + box.width * across, box.y + box.height * down)
       tab.point_at(css(".scene"), x, y)

@@ -4,6 +4,10 @@ import ../rules/plan { Plan }
 import ../rules/rig { Splash }
 import ../rules/track { Track }
 import ./drawing { Spot }
+import ./drops
+
+// From any farther, a label wouldn't seem to belong to its splash.
+const reach = 180.0
 
 data Area { middle: Spot, width: F64, height: F64 }
 
@@ -21,7 +25,7 @@ fn Area.is_in_picture(self) -> Bool {
 pub fn place(splashes: [Splash], plan: Plan, site: Site, track: Track) -> List<Spot> {
   var taken = figures(plan, site, track), middles = List<Spot>()
   for splash in splashes {
-    badge = drawing.spot(track.points[splash.tank_at]).plus(0.0, drawing.trip_stem)
+    badge = drawing.spot(track.points[splash.tank_at]).plus(0.0, drops.depth)
     label = room_near(badge, taken)
     middles.push(label.middle)
     taken.push(label)
@@ -32,8 +36,8 @@ pub fn place(splashes: [Splash], plan: Plan, site: Site, track: Track) -> List<S
 
 // These are their sizes on a phone, where scene.css draws them largest.
 fn figures(plan: Plan, site: Site, track: Track) -> List<Area> {
-  var areas = plan.trips.map(trip => {
-    Area { middle: drawing.trip_badge(track, trip).plus(0.0, -6.0), width: 46.0, height: 62.0 }
+  var areas = drops.place(track, plan.trips).map(middle => {
+    Area { middle: middle.plus(0.0, -6.0), width: 46.0, height: 62.0 }
   })
 
   for i, height in plan.heights {
@@ -43,11 +47,19 @@ fn figures(plan: Plan, site: Site, track: Track) -> List<Area> {
   areas + [Area { middle: drawing.speed_sign(site).plus(0.0, 16.0), width: 86.0, height: 86.0 }]
 }
 
+// A label goes below the rails if it can. In the valley, the drops may have left no room there.
 fn room_near(badge: Spot, taken: [Area]) -> Area {
+  room_in_rows(-1, 8, badge, taken)
+    else room_in_rows(-12, -2, badge, taken)
+    else panic("a mountain's few trips can't fill all the room round one of them")
+}
+
+fn room_in_rows(top: Int, bottom: Int, badge: Spot, taken: [Area]) -> Area? {
   var free = List<Area>()
-  for column in -10..=10 {
-    for row in -1..=8 {
+  for column in -8..=8 {
+    for row in top..=bottom {
       middle = badge.plus(F64(column) * 22.0, F64(row) * 13.0)
+      if middle.distance_to(badge) >= reach { continue }
       label = Area { middle, width: 82.0, height: 24.0 }
       if label.is_in_picture() and not taken.any(it => it.overlaps(label)) { free.push(label) }
     }
@@ -55,6 +67,5 @@ fn room_near(badge: Spot, taken: [Area]) -> Area {
 
   // The rails rise to the right, so that side has more room.
   wanted = badge.plus(50.0, 0.0)
-  free.min_by(it => (it.middle.x - wanted.x).hypot(it.middle.y - wanted.y))
-    else panic("a mountain's few trips can't fill all the room round one of them")
+  free.min_by(it => it.middle.distance_to(wanted))
 }

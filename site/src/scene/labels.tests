@@ -4,12 +4,7 @@ import ../rules/rig { Place, Trip }
 
 type Gap = Int where 1 <= it <= 12
 
-test "on any track, every label finds room near its own trip" (
-  on: Mountain,
-  seed: u32,
-  last: Place,
-  gap: Gap,
-) {
+fn expect_room(on: Mountain, seed: u32, last: Place, gap: Gap) {
   site = on.site()
   trips = List.filled_by(site.most_trips, i => Trip { place: max(last - i * gap, 1), liters: 1 })
   crowded = Plan { ..generated_plan(on, seed), liters: site.tank, trips }
@@ -17,5 +12,23 @@ test "on any track, every label finds room near its own trip" (
   for i, middle in place(splashes, crowded, site, track) {
     badge = drawing.spot(track.points[splashes[i].tank_at]).plus(0.0, 46.0)
     expect (middle.x - badge.x).hypot(middle.y - badge.y) < 180.0
+
+    // A label is 82 by 24. On a phone, a drop reaches 22 to each side, 36 up and 24 down.
+    for it in drops.place(track, trips) {
+      expect (middle.x - it.x).abs() > 63.0 or not (-48.0 <= middle.y - it.y <= 36.0)
+    }
   }
+}
+
+test "on any track, every label finds room near its own trip" (
+  on: Mountain,
+  seed: u32,
+  last: Place,
+  gap: Gap,
+) {
+  expect_room(on, seed, last, gap)
+}
+
+test "labels find room in the valley, where the drops fill the space below the rails" {
+  expect_room(each(Mountain.knuckle, Mountain.staircase), u32(each(0..5)), each(95..=99), 1)
 }

@@ -7,6 +7,7 @@ import ../state/probe
 import ../state/workshop
 import ./cars
 import ./drawing
+import ./drops
 import ./handles
 import ./labels
 import ./railway
@@ -17,6 +18,7 @@ pub view Scene() {
   live site = workshop.site
   live track = workshop.track
   live rig = workshop.frame.rig
+  live drop_middles = drops.place(@track, workshop.draft.trips)
 
   <svg
     class="scene"
@@ -43,7 +45,11 @@ pub view Scene() {
     <railway.Line site={@site} track={@track}/>
     <railway.Rope track={@track} rig={@rig}/>
     for index, trip in workshop.draft.trips key index {
-      <handles.TripHandle index={index} trip={trip} is_struck={@rig.piano_at >= trip.step()}/>
+      <handles.TripStem
+        trip={trip}
+        middle={@drop_middles[index]}
+        is_struck={@rig.piano_at >= trip.step()}
+      />
     }
     for index in 0..post_count { <handles.PostHandle index={index}/> }
     if probe.step is some(step) { <g class="ghosts"><Cars rig={workshop.journey[step]}/></g> }
@@ -51,6 +57,10 @@ pub view Scene() {
     <Splashes traveled={@rig.piano_at}/>
     if playback.outcome is some(outcome) {
       <signs.Flourish from={drawing.spot(@track.points[@rig.piano_at])} outcome={outcome}/>
+    }
+    // These come last, so that no stem, post or car can hide one.
+    for index, middle in @drop_middles key index {
+      <handles.TripHandle index={index} middle={middle}/>
     }
   </svg>
 }

@@ -12,7 +12,7 @@ import ./saved
 
 pub type Handle = post(PostIndex) | trip(Size)
 
-// A handle that a pointer is dragging. The offset is from the pointer to the handle's middle.
+// A handle that a pointer is dragging. The offset is from the pointer to its place on the rails.
 pub data Grip { handle: Handle, pointer: Int, offset_x: F64, offset_y: F64 }
 
 pub var chosen = saved.last_mountain()
