@@ -194,3 +194,9 @@ test "wherever the trips stand, each drop is whole, and a press on any part of i
 
   expect trip_places(tab) == plan.trips.map(trip => "{trip.place}")
 }
+
+test "in a narrow window, the gauges don't hide a drop on a low track" {
+  tab = open_tab("/?plan=meadow_-10_10_40_80_120_160_190_300_38_100")
+  tab.resize(1000, 800)
+  expect not tab.bounding_box(css(".gauges")).overlaps(tab.bounding_box(css(".trip .knob")))
+}
