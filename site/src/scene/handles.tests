@@ -1,9 +1,10 @@
 // On Cowbell Meadow, post 4 begins 15 m up, and is drawn at (545, 410).
 import random
 import test_tabs { BoundingBox, BrowserTab, css, open_tab }
-import ../helpers { begin_drag, open_mountain, post_height }
+import ../helpers { begin_drag, open_mountain, post_height, run_to_end }
 import ../rules/helpers as plans
 import ../rules/mountain { Mountain }
+import ../rules/plan { Plan }
 import ../rules/plan_code
 
 with test_tabs
@@ -199,4 +200,41 @@ test "in a narrow window, the gauges don't hide a drop on a low track" {
   tab = open_tab("/?plan=meadow_-10_10_40_80_120_160_190_300_38_100")
   tab.resize(1000, 800)
   expect not tab.bounding_box(css(".gauges")).overlaps(tab.bounding_box(css(".trip .knob")))
+}
+
+// The box of a drop at every place, on each mountain's lowest track and its highest.
+fn farthest_drops() -> List<BoundingBox> {
+  var boxes = List<BoundingBox>()
+  for on in Mountain.all {
+    for height in [-999, 999] {
+      var plan = Plan.first(on.site())
+      for post in 0..post_count { plan.apply(:move_post(post, height), on.site()) }
+      track = plan.track(on.site())
+      for place in 1..=99 {
+        middle = drops.place(track, [Trip { place, liters: 1 }])[0]
+        boxes.push(BoundingBox {
+          x: middle.x - 14.0,
+          y: middle.y - 22.0,
+          width: 28.0,
+          height: 37.0,
+        })
+      }
+    }
+  }
+
+  boxes
+}
+
+test "at any width, nothing that's laid over the picture can hide a drop" {
+  set_time_limit(120s)
+
+  // This is the tallest verdict, with "Last run", the word on sharing and the tally.
+  tab = open_stairs([53, 65, 73])
+  run_to_end(tab)
+  tab.click("One liter more")
+  boxes = farthest_drops()
+  for width in [705, 767, 768, 800, 992, 993, 1024, 1099, 1100, 1152, 1280] {
+    tab.resize(width, 800)
+    for cover in drawn(tab, ".caption, .gauges") { expect not boxes.any(it => it.overlaps(cover)) }
+  }
 }
