@@ -65,7 +65,7 @@ These hold for every track, load and set of trips. They're about the rules, whic
 - What the page shows: the gauges, verdicts, graphs, cars, rope, splashes, stars, tally and logbook are read back and compared with figures that were worked out separately.
 - After every event in the page's tests, the plan fits its mountain, each mountain's own plan is the one that's saved, the cars aren't on another plan's run, and the verdict isn't another mountain's.
 - That the foreman's advice on water helps after a stall, and that a splash's label hides no handle, no other label and not the marked speed.
-- That the trips' drops are apart and in the picture, that their stems lead to their trips, and that each can be picked up, on crowded plans at a desk's width and a phone's.
+- That the trips' drops are apart and in the picture, that their stems lead to their trips, and that each can be picked up, on crowded plans at a desk's width and a phone's. That neither the verdict nor the gauges hide one.
 - That the keys show what holding a post shows, and for how long.
 - Dragging, touch, keys, interrupted gestures and runs, Undo, links, forged, damaged or full storage, two tabs at once, and a phone's width.
 

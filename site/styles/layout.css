@@ -26,7 +26,7 @@ h2 { font-family: var(--font-heading); }
 
 .sheet { border: 1px solid var(--rule); border-radius: 0.75rem; background: var(--sheet); }
 
-.stage { position: relative; overflow: hidden; border-radius: 0.75rem; background: var(--sky-high); }
+.stage { container-type: inline-size; position: relative; overflow: hidden; border-radius: 0.75rem; background: var(--sky-high); }
 .caption { position: absolute; top: 0.75rem; left: 0.75rem; width: min(47%, 27rem); outline: none; }
 
 /* In a narrow window the caption may overlap a raised post, which can still be dragged. */
@@ -77,6 +77,13 @@ svg.star.earned { color: var(--gold); fill: var(--gold); opacity: 1; }
 
 @media (max-width: 62rem) {
   .game { grid-template-columns: minmax(0, 1fr); grid-template-rows: none; }
+}
+
+/* What's laid over a small picture shrinks with it, so as to hide no trip's drop. */
+@media (width > 44rem) {
+  @container (width < 49rem) {
+    .caption, .gauges { zoom: 0.8; }
+  }
 }
 
 @media (max-width: 44rem) {

@@ -233,7 +233,7 @@ test "at any width, nothing that's laid over the picture can hide a drop" {
   run_to_end(tab)
   tab.click("One liter more")
   boxes = farthest_drops()
-  for width in [705, 767, 768, 800, 992, 993, 1024, 1099, 1100, 1152, 1280] {
+  for width in [705, 767, 768, 800, 816, 992, 993, 1024, 1099, 1100, 1148, 1152, 1280] {
     tab.resize(width, 800)
     for cover in drawn(tab, ".caption, .gauges") { expect not boxes.any(it => it.overlaps(cover)) }
   }
