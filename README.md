@@ -13,8 +13,26 @@ It's a puzzle in HTML and SVG, written in Stet. Stet's pages are experimental, a
 1. Drag the white posts to shape the track, or Tab to one and use the arrow keys.
 2. Fill the tank, and place trips that dump water on the way down.
 3. Release the brake (R). The graphs show both pulls and the speed, and mark where the piano stalled or hit the buffers. Point at a graph to see where both cars are at that moment.
+4. After a stall or a crash, the foreman proposes the best single change. Switch on Survey to see what every setting of every control would do.
 
-There are six mountains. A delivery earns a star for each goal that it meets, in water, time and cost. The piano plays a tune as fast as it travels, the foreman has a hint if you're stuck, and any railway can be shared as a link. The browser keeps each mountain's plan and its best delivery. The logbook has a mountain's last twelve runs, until you reload.
+There are six mountains. A delivery earns a star for each goal that it meets, in water, time and cost. The piano plays a tune as fast as it travels, the foreman has a hint if you're stuck, and any railway can be shared as a link. The browser keeps each mountain's plan and its best delivery, and whether the survey is on. The logbook has a mountain's last twelve runs, until you reload.
+
+## The survey and the foreman
+
+These must always hold:
+
+- Whatever the survey or the foreman says of a setting is exactly what happens when you make that change and release the brake. No delivering setting is left out.
+- A proposal is within the mountain's limits and beats the run, and it delivers whenever any change that he tries would.
+- Surveying never changes your plan, Undo, logbook, bests or stars.
+
+The survey is off at first, and costs no stars. While it's on, the load, each trip's liters and place, and each post's height have a strip, which shows whether each setting would stall, deliver or crash if that alone changed. Each slider, and the post that's held or focused, lists its delivering ranges in words, lowest first.
+
+- The survey follows the plan on show within three seconds. Meanwhile it says so, and shows no other plan's results. The strip of the control that you're moving stays, since it's just as true of the new plan.
+- The foreman tries every setting of every control, and a new trip of every size where "Add a trip" would put it, if the mountain allows one. If nothing beats the run, he says so.
+- A delivery beats a crash, which beats a stall. Deliveries are all equal. The slower crash wins, by its speed as shown, and the stall with more steps.
+- A tie goes to the earlier control: the load, each trip's liters and then its place, the new trip, and then the posts. Within a control it goes to the setting nearest the present one, which for a new trip is 0 L, and then to the lower.
+- With the survey off, he gives only the control, the direction and the outcome. With it on, he adds the setting and the speed or distance, and offers "Try it". That's an ordinary change, which one Undo takes back.
+- A proposal shows only while the plan on show is the one that ran.
 
 ## Where the brief was silent
 
@@ -24,7 +42,9 @@ There are six mountains. A delivery earns a star for each goal that it meets, in
 - A trip dumps its liters at once, or whatever is left. It stands at a whole percentage of the track, so it slides a little when that's reshaped. Trips at one place make one splash, which is labeled with all that they dumped.
 - Every trip has its own drop, whole and inside the picture. Those of close trips stand side by side, each with a stem to its true place. Pressing a drop takes that trip, and a drag moves it as far across as the pointer goes.
 - Arriving at exactly the marked speed is a crash. Speeds are shown rounded down and times rounded up, just as they're judged.
-- After a stall, the foreman suggests more water or less dumping only if that gets the piano farther.
+- After a stall, the foreman gives both pulls. If their figures are the same, he says that they're too evenly matched.
+- Both graphs mark each trip with its number. The numbers of close trips stand side by side.
+- On a phone, the splashes' labels and the sign at a stall or a crash have type of at least 10 pixels, and hide no handle.
 - A run is shown at least three times faster than life. Changing the plan or the mountain calls it off, and it then counts for nothing.
 - Escape, or a touch that's interrupted, takes a drag back. A slider that's still held begins a new drag if it's moved again.
 - Holding a post shows where both cars are as the piano passes it, in the picture and the graphs, until the pointer lets go. Reaching a post by Tab, or moving it by an arrow key, shows the same until the focus leaves, the brake is released or the mountain changes. Pointing at a graph, or holding a handle, wins while it lasts.
