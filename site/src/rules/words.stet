@@ -53,7 +53,15 @@ fn crash_remedy(tried: Attempt) -> Str {
 
 fn stall_cause(tried: Attempt, site: Site) -> Text {
   there = pulls.of(tried.run.last().rig, tried.track, site.order.piano_kg)
-  "There the piano pulls {force(there.piano)}, and the tank only {force(there.water)}."
+  compare_pulls(force(there.piano), force(there.water))
+}
+
+fn compare_pulls(piano: Str, tank: Str) -> Text {
+  if piano == tank or (piano, tank) == ("0.00 kN", "-0.00 kN") {
+    return "There the pulls are too evenly matched, at {piano} each."
+  }
+
+  "There the piano pulls {piano}, and the tank only {tank}."
 }
 
 // The foreman tries a remedy before he offers it, since on some tracks no water would help.

@@ -42,3 +42,11 @@ test "after a stall, following the foreman's advice on water gets the piano fart
 
   expect Attempt(followed, on).meters_climbed() > tried.meters_climbed()
 }
+
+test "pulls with the same figure are too evenly matched, and no others are" {
+  expect advice_on(:meadow, 238, [])
+    .starts_with("There the pulls are too evenly matched, at 3.54 kN each.")
+  expect advice_on(:meadow, 236, [])
+    .starts_with("There the piano pulls 3.54 kN, and the tank only 3.53 kN.")
+  expect compare_pulls(force(1.0), force(-1.0)).contains("too evenly matched")
+}
