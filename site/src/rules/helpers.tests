@@ -1,7 +1,9 @@
 // Generated plans, which the rules' tests share.
 import random
+import ./control { Control }
 import ./mountain { Mountain }
 import ./plan { Plan, solution }
+import ./plan_code
 import ./rig { Place, Trip }
 
 // How far a plan may be from the solution, as a share of the way to its limits.
@@ -40,6 +42,51 @@ pub fn crowded_plan(on: Mountain, seed: u32, around: Place) -> Plan {
   }
 
   crowded
+}
+
+pub fn linked(code: Str) -> (Mountain, Plan) { plan_code.read(code) else panic("that's no plan") }
+
+pub data SingleChange { control: Control, setting: Int, present: Int, plan: Plan }
+
+// A plain model of all that the foreman tries, in the order of his controls.
+pub fn single_changes(plan: Plan, on: Mountain) -> List<SingleChange> {
+  site = on.site()
+  var changes = List<SingleChange>()
+  for liters in 0..=site.tank {
+    changes.push(SingleChange { control: :load, setting: liters, present: plan.liters, plan: Plan { ..plan, liters } })
+  }
+
+  for i, trip in plan.trips {
+    var other = copy plan
+    for liters in 0..=site.tank {
+      other.trips[i] = Trip { ..trip, liters }
+      changes.push(SingleChange { control: :trip_liters(i), setting: liters, present: trip.liters, plan: other })
+    }
+
+    for place in 1..=99 {
+      other.trips[i] = Trip { ..trip, place }
+      changes.push(SingleChange { control: :trip_place(i), setting: place, present: trip.place, plan: other })
+    }
+  }
+
+  if plan.trips.size < site.most_trips {
+    var other = copy plan
+    other.apply(:add_trip, site)
+    for liters in 0..=site.tank {
+      other.trips[plan.trips.size].liters = liters
+      changes.push(SingleChange { control: :new_trip, setting: liters, present: 0, plan: other })
+    }
+  }
+
+  for i, post in site.posts {
+    var other = copy plan
+    for height in post.low..=post.high {
+      other.heights[i] = height
+      changes.push(SingleChange { control: :post(i), setting: height, present: plan.heights[i], plan: other })
+    }
+  }
+
+  changes
 }
 
 test "on every mountain, generated plans deliver, stall and crash after a dump" {
