@@ -44,6 +44,16 @@ pub fn Control.high(self, site: Site) -> Int {
   }
 }
 
+pub fn Control.setting_in(self, plan: Plan) -> Int {
+  match self {
+    :load => plan.liters
+    :trip_liters(i) => plan.trips[i].liters
+    :trip_place(i) => plan.trips[i].place
+    :new_trip => 0
+    :post(i) => plan.heights[i]
+  }
+}
+
 // The plan that the player would have after setting this, made by the very changes that they'd make.
 pub fn Control.set(self, plan: Plan, site: Site, setting: Int) -> Plan {
   claim if plan.fits(site) { result.fits(site) }

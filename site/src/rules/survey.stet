@@ -1,23 +1,56 @@
 // Every single change to a plan, tried out.
 import ./control { Control }
-import ./mountain { Mountain }
+import ./mountain { Mountain, Site }
 import ./plan { Plan }
+import ./proposal { Proposal }
 import ./strip { Strip }
-import ./sweep { Sweep }
+import ./sweep { Ending, Sweep }
 
-pub type Survey { pub readonly on: Mountain, pub readonly plan: Plan, strips: List<Strip> }
+pub type Survey { pub readonly on: Mountain, pub readonly plan: Plan, strips: List<Strip>, pub readonly proposal: Proposal? }
   // Every control has a strip, and all that it says is what a run would do.
   claim every control in control.all_of(@plan, @on.site()) {
     any it in @strips { it.control == control }
   }
   claim every it in @strips { it.is_true_of(@plan, @on.site()) }
+  // A proposal can be built, ends just as the foreman says, and beats the plan's own run.
+  claim if @proposal is some(it) { is_sound(it, @plan, @on.site()) }
+  // No single change beats it. If there's no proposal, none beats the plan's own run.
+  claim is_unbeaten(@proposal?.ending else Ending(@plan.run(@on.site())), @plan, @on.site())
+
+spec fn is_sound(offered: Proposal, plan: Plan, site: Site) -> Bool {
+  changed = offered.applied_to(plan, site)
+  offered.control.is_on(plan, site)
+    and offered.control.low(site) <= offered.setting <= offered.control.high(site)
+    and changed.fits(site)
+    and offered.ending == Ending(changed.run(site))
+    and proposal.beats(offered.ending, Ending(plan.run(site)))
+}
+
+spec fn is_unbeaten(best: Ending, plan: Plan, site: Site) -> Bool {
+  every it in control.all_of(plan, site) {
+    every setting in it.low(site)..=it.high(site) {
+      not proposal.beats(sweep.ending_at(plan, site, it, setting), best)
+    }
+  }
+}
 
 export fn make(plan: Plan, on: Mountain) -> Survey {
+  require plan.fits(on.site())
   claim result.on == on and result.plan == plan
 
   site = on.site()
   sweeps = control.all_of(plan, site).map(it => Sweep(plan, site, it))
-  Survey { on, plan, strips: sweeps.map(it => Strip(it, site)) }
+  best = proposal.best_of(sweeps, Ending(plan.run(site)), plan, site)
+  Survey { on, plan, strips: sweeps.map(it => Strip(it, site)), proposal: best }
+}
+
+// The foreman never leaves a piano stuck or smashed that one change could have delivered.
+pub proof fn misses_no_delivery(surveyed: Survey, tried: Control, setting: Int) {
+  spec (plan, site) = (surveyed.plan, surveyed.on.site())
+  require tried.is_on(plan, site) and tried.low(site) <= setting <= tried.high(site)
+  require tried.set(plan, site, setting).run(site).outcome == :delivered
+  claim plan.run(site).outcome == :delivered
+    or (surveyed.proposal is some(it) and it.applied_to(plan, site).run(site).outcome == :delivered)
 }
 
 pub fn Survey.is_of(self, plan: Plan, on: Mountain) -> Bool { @on == on and @plan == plan }
