@@ -4,6 +4,7 @@
 @import "./styles/scene.css";
 @import "./styles/signs.css";
 @import "./styles/graphs.css";
+@import "./styles/survey.css";
 
 @palette { color: #b8382b; gray: warm }
 

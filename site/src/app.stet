@@ -1,4 +1,5 @@
 // Piano to the Summit: a puzzle about a railway that's driven by the weight of water.
+import site
 import widgets/tabs
 import widgets/toasts
 import widgets/tooltips
@@ -12,6 +13,9 @@ import ./scene/stage { Stage }
 import ./state/probe
 import ./state/saved
 import ./state/sharing
+
+// A survey is thousands of runs, which take a third as long in Wasm.
+const config = site.Config { wasm: ["site/src/rules/survey"] }
 
 // No run reaches the record but by `keep_if_best`, which takes only the player's own.
 claim never uses record.keep_best except [saved.keep_if_best]

@@ -1,5 +1,15 @@
 // Steps that the page's tests share.
-import test_tabs { BrowserTab, css }
+import test_tabs { BrowserTab, css, open_tab, wait }
+
+pub const close_trips_link = "/?plan=staircase_66_96_191_223_274_327_355_1152_60_318_60_654_61_342"
+
+// Opens the page, switches the survey on, and gives it the three seconds that it may take.
+pub fn surveyed(address: Str) -> BrowserTab {
+  tab = open_tab(address)
+  tab.click(css("#survey"))
+  wait(3s)
+  tab
+}
 
 pub fn open_mountain(tab: BrowserTab, title: Str) { tab.click(css("[role=tab]", showing: title)) }
 

@@ -14,6 +14,7 @@
 .goals .met b { color: var(--good); }
 .goals .over b { color: var(--piano); }
 
+.slider { display: grid; flex: 1; min-width: 0; }
 .panel input[type=range] { width: 100%; min-width: 0; margin: 0; }
 .tap, .trip-row { @palette { color: #166fb0; gray: warm } }
 .tap { display: flex; align-items: center; gap: 0.5rem; }

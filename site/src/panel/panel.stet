@@ -8,6 +8,7 @@ import ../stars { Star }
 import ../state/playback
 import ../state/saved
 import ../state/workshop
+import ./strips
 import ./water
 
 pub view Panel() {
@@ -19,6 +20,7 @@ pub view Panel() {
       </button>
       <Goals/>
     </section>
+    <strips.SurveyControls/>
     <TrackControls/>
     <water.TankControls/>
     <water.TripControls/>

@@ -1,7 +1,10 @@
 // The controls for filling the tank, and for the trips that empty it.
 import icons { Icon }
+import ../rules/control { Control }
 import ../rules/rig { Trip }
+import ../state/surveyor
 import ../state/workshop
+import ./strips { Ranges, SliderStrip }
 
 pub view TankControls() {
   live liters = Int(workshop.draft.liters)
@@ -27,7 +30,7 @@ pub view TankControls() {
       <Slider
         id="load"
         aria-label="Fill the tank"
-        high={workshop.site.tank}
+        control={:load}
         amount={@liters}
         on.slide={workshop.adjust(:fill(value))}
       />
@@ -39,6 +42,7 @@ pub view TankControls() {
         <Icon name={icons.plus}/>
       </button>
     </div>
+    <Ranges id="load-ranges" control={:load}/>
   </section>
 }
 
@@ -73,18 +77,16 @@ view TripRow(index: Size, trip: Trip) {
   <div class="trip-row" role="group" aria-label={@name}>
     <b>"{index + 1}"</b>
     <span>"after"</span>
-    // The tank travels from right to left, so this slider does too.
     <Slider
       id="place-{index}"
-      dir="rtl"
       aria-label="Place of {@name}"
       aria-valuetext={@distance}
-      low={1}
-      high={99}
+      control={:trip_place(index)}
       amount={trip.place}
       on.slide={workshop.adjust(:move_trip(index, value))}
     />
     <span class="trip-distance">{@distance}</span>
+    <Ranges id="place-{index}-ranges" control={:trip_place(index)}/>
     <button
       class="ghost icon small"
       aria-label="Remove {@name}"
@@ -96,7 +98,7 @@ view TripRow(index: Size, trip: Trip) {
     <Slider
       id="size-{index}"
       aria-label="Size of {@name}"
-      high={workshop.site.tank}
+      control={:trip_liters(index)}
       amount={trip.liters}
       on.slide={workshop.adjust(:set_trip(index, value))}
     />
@@ -105,24 +107,30 @@ view TripRow(index: Size, trip: Trip) {
       liters={trip.liters}
       on.enter={workshop.make(:set_trip(index, value))}
     />
+    <Ranges id="size-{index}-ranges" control={:trip_liters(index)}/>
   </div>
 }
 
 // A finger's drag leaves the focus where it was. So the slider takes it, and a number that was left
 // in a field is entered before the drag, and not over it.
-view Slider(id: HtmlName, amount: Int, high: Int, low: Int = 0, on.slide: Int, ...input) {
-  <input
-    type="range"
-    id={id}
-    min={low}
-    max={high}
-    value={amount}
-    on.pointerdown={Window.focus(id)}
-    on.input={on.slide(value)}
-    on.change={workshop.finish_gesture()}
-    on.pointercancel={workshop.cancel_drag()}
-    ...
-  />
+view Slider(id: HtmlName, control: Control, amount: Int, on.slide: Int, ...input) {
+  // The tank travels from right to left, so the slider for a trip's place does too.
+  <div class="slider" dir={if control is :trip_place(_) { "rtl" } else { "ltr" }}>
+    <input
+      type="range"
+      id={id}
+      aria-describedby={if surveyor.is_on { "{id}-ranges" } else { none }}
+      min={control.low(workshop.site)}
+      max={control.high(workshop.site)}
+      value={amount}
+      on.pointerdown={Window.focus(id)}
+      on.input={on.slide(value)}
+      on.change={workshop.finish_gesture()}
+      on.pointercancel={workshop.cancel_drag()}
+      ...
+    />
+    if surveyor.is_on { <SliderStrip control={control}/> }
+  </div>
 }
 
 view LitersField(label: Str, liters: Int, on.enter: Int) {

@@ -54,7 +54,8 @@ pub fn Control.setting_in(self, plan: Plan) -> Int {
   }
 }
 
-// The plan that the player would have after setting this, made by the very changes that they'd make.
+// The plan that the player would have after setting this, made by the very changes that they'd
+// make.
 pub fn Control.set(self, plan: Plan, site: Site, setting: Int) -> Plan {
   claim if plan.fits(site) { result.fits(site) }
 
@@ -76,6 +77,11 @@ pub fn Control.set(self, plan: Plan, site: Site, setting: Int) -> Plan {
 // The limits leave nothing out: a setting beyond one gives the same plan as that limit does.
 pub proof fn limits_leave_nothing_out(control: Control, plan: Plan, site: Site, setting: Int) {
   spec (low, high) = (control.low(site), control.high(site))
-  claim if setting < low { control.set(plan, site, setting) == control.set(plan, site, low) }
-  claim if setting > high { control.set(plan, site, setting) == control.set(plan, site, high) }
+  claim if setting < low {
+    control.set(plan, site, setting) == control.set(plan, site, low)
+  }
+
+  claim if setting > high {
+    control.set(plan, site, setting) == control.set(plan, site, high)
+  }
 }

@@ -53,19 +53,34 @@ pub fn single_changes(plan: Plan, on: Mountain) -> List<SingleChange> {
   site = on.site()
   var changes = List<SingleChange>()
   for liters in 0..=site.tank {
-    changes.push(SingleChange { control: :load, setting: liters, present: plan.liters, plan: Plan { ..plan, liters } })
+    changes.push(SingleChange {
+      control: :load,
+      setting: liters,
+      present: plan.liters,
+      plan: Plan { ..plan, liters },
+    })
   }
 
   for i, trip in plan.trips {
     var other = copy plan
     for liters in 0..=site.tank {
       other.trips[i] = Trip { ..trip, liters }
-      changes.push(SingleChange { control: :trip_liters(i), setting: liters, present: trip.liters, plan: other })
+      changes.push(SingleChange {
+        control: :trip_liters(i),
+        setting: liters,
+        present: trip.liters,
+        plan: other,
+      })
     }
 
     for place in 1..=99 {
       other.trips[i] = Trip { ..trip, place }
-      changes.push(SingleChange { control: :trip_place(i), setting: place, present: trip.place, plan: other })
+      changes.push(SingleChange {
+        control: :trip_place(i),
+        setting: place,
+        present: trip.place,
+        plan: other,
+      })
     }
   }
 
@@ -82,7 +97,12 @@ pub fn single_changes(plan: Plan, on: Mountain) -> List<SingleChange> {
     var other = copy plan
     for height in post.low..=post.high {
       other.heights[i] = height
-      changes.push(SingleChange { control: :post(i), setting: height, present: plan.heights[i], plan: other })
+      changes.push(SingleChange {
+        control: :post(i),
+        setting: height,
+        present: plan.heights[i],
+        plan: other,
+      })
     }
   }
 

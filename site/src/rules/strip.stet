@@ -11,12 +11,11 @@ pub data Stretch { from: Int, to: Int, outcome: Outcome }
 pub data Strip { control: Control, stretches: List<Stretch> }
 
 pub spec fn Strip.is_true_of(self, plan: Plan, site: Site) -> Bool {
-  covers(@stretches, @control.low(site), @control.high(site))
-    and every stretch in @stretches {
-      every setting in stretch.from..=stretch.to {
-        sweep.ending_at(plan, site, @control, setting).outcome == stretch.outcome
-      }
+  covers(@stretches, @control.low(site), @control.high(site)) and every stretch in @stretches {
+    every setting in stretch.from..=stretch.to {
+      sweep.ending_at(plan, site, @control, setting).outcome == stretch.outcome
     }
+  }
 }
 
 // The stretches go from one limit to the other without a gap, and no range is cut in two.
@@ -33,7 +32,9 @@ spec fn covers(stretches: [Stretch], low: Int, high: Int) -> Bool {
 
 pub fn Strip.new(swept: Sweep, site: Site) -> Strip {
   claim result.control == swept.control
-  claim every plan: Plan { if swept.is_true_of(plan, site) { result.is_true_of(plan, site) } }
+  claim every plan: Plan {
+    if swept.is_true_of(plan, site) { result.is_true_of(plan, site) }
+  }
 
   var stretches = List<Stretch>()
   for i, ending in swept.endings {

@@ -6,16 +6,32 @@ import ./proposal { Proposal }
 import ./strip { Strip }
 import ./sweep { Ending, Sweep }
 
-pub type Survey { pub readonly on: Mountain, pub readonly plan: Plan, strips: List<Strip>, pub readonly proposal: Proposal? }
+// This is copied out of Wasm, so it has to be plain data, and its claims are on `make`.
+pub data Survey { on: Mountain, plan: Plan, strips: List<Strip>, proposal: Proposal? }
+
+export fn make(plan: Plan, on: Mountain) -> Survey {
+  require plan.fits(on.site())
+  claim result.on == on and result.plan == plan
+
   // Every control has a strip, and all that it says is what a run would do.
-  claim every control in control.all_of(@plan, @on.site()) {
-    any it in @strips { it.control == control }
-  }
-  claim every it in @strips { it.is_true_of(@plan, @on.site()) }
+  claim result.strips.map(it => it.control) == control.all_of(plan, on.site())
+  claim result.has_true_strips()
+
   // A proposal can be built, ends just as the foreman says, and beats the plan's own run.
-  claim if @proposal is some(it) { is_sound(it, @plan, @on.site()) }
+  claim if result.proposal is some(it) { is_sound(it, plan, on.site()) }
+
   // No single change beats it. If there's no proposal, none beats the plan's own run.
-  claim is_unbeaten(@proposal?.ending else Ending(@plan.run(@on.site())), @plan, @on.site())
+  claim is_unbeaten(result.proposal?.ending else Ending(plan.run(on.site())), plan, on.site())
+
+  site = on.site()
+  sweeps = control.all_of(plan, site).map(it => Sweep(plan, site, it))
+  best = proposal.best_of(sweeps, Ending(plan.run(site)), plan, site)
+  Survey { on, plan, strips: sweeps.map(it => Strip(it, site)), proposal: best }
+}
+
+spec fn Survey.has_true_strips(self) -> Bool {
+  every it in @strips { it.is_true_of(@plan, @on.site()) }
+}
 
 spec fn is_sound(offered: Proposal, plan: Plan, site: Site) -> Bool {
   changed = offered.applied_to(plan, site)
@@ -34,23 +50,13 @@ spec fn is_unbeaten(best: Ending, plan: Plan, site: Site) -> Bool {
   }
 }
 
-export fn make(plan: Plan, on: Mountain) -> Survey {
-  require plan.fits(on.site())
-  claim result.on == on and result.plan == plan
-
-  site = on.site()
-  sweeps = control.all_of(plan, site).map(it => Sweep(plan, site, it))
-  best = proposal.best_of(sweeps, Ending(plan.run(site)), plan, site)
-  Survey { on, plan, strips: sweeps.map(it => Strip(it, site)), proposal: best }
-}
-
 // The foreman never leaves a piano stuck or smashed that one change could have delivered.
-pub proof fn misses_no_delivery(surveyed: Survey, tried: Control, setting: Int) {
-  spec (plan, site) = (surveyed.plan, surveyed.on.site())
-  require tried.is_on(plan, site) and tried.low(site) <= setting <= tried.high(site)
-  require tried.set(plan, site, setting).run(site).outcome == :delivered
-  claim plan.run(site).outcome == :delivered
-    or (surveyed.proposal is some(it) and it.applied_to(plan, site).run(site).outcome == :delivered)
+pub proof fn misses_no_delivery(plan: Plan, on: Mountain, tried: Control, setting: Int) {
+  require plan.fits(on.site()) and plan.run(on.site()).outcome != :delivered
+  require tried.is_on(plan, on.site()) and tried.low(on.site()) <= setting <= tried.high(on.site())
+  require tried.set(plan, on.site(), setting).run(on.site()).outcome == :delivered
+  claim make(plan, on).proposal is some(it)
+    and it.applied_to(plan, on.site()).run(on.site()).outcome == :delivered
 }
 
 pub fn Survey.is_of(self, plan: Plan, on: Mountain) -> Bool { @on == on and @plan == plan }
@@ -58,11 +64,11 @@ pub fn Survey.is_of(self, plan: Plan, on: Mountain) -> Bool { @on == on and @pla
 // A control's strip doesn't depend on its own setting, so it can be aimed at while that's dragged.
 pub fn Survey.strip(self, wanted: Control, plan: Plan, on: Mountain) -> Strip? {
   // Whatever was surveyed, a strip is given only if it's true of the plan that's asked about.
-  claim if result is some(found) {
+  claim if @has_true_strips() and result is some(found) {
     found.control == wanted and found.is_true_of(plan, on.site())
   }
 
-  claim if @is_of(plan, on) and wanted.is_on(plan, on.site()) { result is not none }
+  claim if @is_of(plan, on) and @strips.any(it => it.control == wanted) { result is not none }
 
   site = on.site()
   low = wanted.low(site)

@@ -1,8 +1,12 @@
 // How figures are written, and what the foreman says after a run.
 import ./attempt { Attempt, Goal }
+import ./control { Control }
 import ./mountain { Site }
 import ./plan { Plan }
 import ./pulls
+import ./rig { Trip }
+import ./strip { Stretch, Strip }
+import ./track { Track }
 
 pub fn meters(distance: F64) -> Text { "{distance.to_fixed(1)} m" }
 
@@ -16,6 +20,37 @@ pub fn time(seconds: F64) -> Text {
 }
 
 pub fn force(newtons: F64) -> Text { "{(newtons / 1000.0).to_fixed(2)} kN" }
+
+// A setting's figure and its unit, as its control shows them.
+fn measure(control: Control, setting: Int, track: Track) -> (Text, Text) {
+  match control {
+    :load | :trip_liters(_) | :new_trip => ("{setting}", "L")
+    :trip_place(_) => (track.meters(Trip { place: setting, liters: 0 }.step()).to_fixed(1), "m")
+    :post(_) => (mountain.meters(setting).to_fixed(1), "m")
+  }
+}
+
+table setting_noun(control: Control) -> Str {
+  :load                        => "load"
+  :trip_liters(_) or :new_trip => "amount"
+  :trip_place(_)               => "place"
+  :post(_)                     => "height"
+}
+
+pub fn delivering_ranges(strip: Strip, track: Track) -> Text {
+  var ranges = strip.delivering().map(it => range(strip.control, it, track))
+  last = ranges.pop() else return "No {setting_noun(strip.control)} delivers."
+  if ranges.is_empty() { "Delivers {last}." } else { "Delivers {ranges.join(", ")} and {last}." }
+}
+
+fn range(control: Control, stretch: Stretch, track: Track) -> Text {
+  (from, unit) = measure(control, stretch.from, track)
+  if stretch.from == stretch.to { return "at {from} {unit}" }
+
+  // A dash would be hard to tell from a minus sign.
+  joint = if stretch.from < 0 { " to " } else { "–" }
+  "for {from}{joint}{measure(control, stretch.to, track).0} {unit}"
+}
 
 pub fn headline(tried: Attempt) -> Text {
   last = tried.run.last()

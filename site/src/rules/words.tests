@@ -50,3 +50,15 @@ test "pulls with the same figure are too evenly matched, and no others are" {
     .starts_with("There the piano pulls 3.54 kN, and the tank only 3.53 kN.")
   expect compare_pulls(force(1.0), force(-1.0)).contains("too evenly matched")
 }
+
+test "delivering ranges are listed lowest first, and heights below the valley can be read" {
+  stretches = [
+    Stretch { from: -10, to: -3, outcome: :delivered },
+    Stretch { from: -2, to: 4, outcome: :crashed },
+    Stretch { from: 5, to: 5, outcome: :delivered },
+    Stretch { from: 6, to: 99, outcome: :stalled },
+    Stretch { from: 100, to: 110, outcome: :delivered },
+  ]
+  expect delivering_ranges(Strip { control: :post(0), stretches }, Track([0.0, 30.0]))
+    == "Delivers for -1.0 to -0.3 m, at 0.5 m and for 10.0–11.0 m."
+}

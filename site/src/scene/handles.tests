@@ -1,5 +1,4 @@
 // On Cowbell Meadow, post 4 begins 15 m up, and is drawn at (545, 410).
-import random
 import test_tabs { BoundingBox, BrowserTab, css, open_tab }
 import ../helpers { begin_drag, open_mountain, post_height, run_to_end }
 import ../rules/helpers as plans
