@@ -21,3 +21,20 @@ i.stretch.delivered { z-index: 1; height: 13px; }
 
 .ranges { font-size: 0.82rem; }
 .panel .trip-row .ranges { grid-column: 2 / -1; margin-bottom: 0.3rem; }
+
+.post-strip { pointer-events: none; }
+.post-strip .backing { fill: #fffaf0; opacity: 0.85; }
+.post-strip .stalled { stroke: var(--flag); stroke-width: 2; }
+.post-strip .crashed { stroke: var(--flag); stroke-width: 8; stroke-dasharray: 2.5; }
+.post-strip .delivered { fill: var(--flag); stroke: var(--flag); stroke-width: 3px; vector-effect: non-scaling-stroke; }
+.post-strip .pointer { fill: #26733f; stroke: #fffaf0; stroke-width: 1.5; }
+.post-ranges { margin: 0.35rem 0 0; padding: 0.3rem 0.85rem; font-size: 0.875rem; }
+
+@media (max-width: 44rem) {
+  .post-strip > :is(rect, path) { scale: 1.7 1; }
+  .post-strip .crashed { stroke-dasharray: 5; }
+  .post-strip .pointer { scale: 1.7; }
+
+  /* There's room for two lines, so that the sliders below don't move while one is dragged. */
+  .post-ranges { box-sizing: content-box; min-height: 2lh; align-content: center; }
+}

@@ -5,6 +5,7 @@ import ../rules/plan { PostIndex }
 import ../rules/rig { Trip }
 import ../rules/track { steps }
 import ../state/probe
+import ../state/surveyor
 import ../state/workshop { Grip, Handle }
 import ./drawing { Spot }
 import ./drops
@@ -89,8 +90,15 @@ pub view PostHandle(index: PostIndex) {
     aria-valuemax={@limits.high}
     aria-valuenow={@height}
     aria-valuetext={@label}
-    on.focus={probe.focus_on(index)}
-    on.blur={probe.key_to(none)}
+    aria-describedby={if surveyor.is_on { "post-ranges" } else { none }}
+    on.focus={
+      probe.focus_on(index)
+      surveyor.focus_on(index)
+    }
+    on.blur={
+      probe.key_to(none)
+      surveyor.focus_on(none)
+    }
     on.keydown={
       rise = arrow_keys.nudge(event) else return
       workshop.make(:move_post(index, @height + rise))

@@ -4,12 +4,14 @@ import ../rules/rig { Rig }
 import ../rules/track { Step }
 import ../state/playback
 import ../state/probe
+import ../state/surveyor
 import ../state/workshop
 import ./cars
 import ./drawing
 import ./drops
 import ./handles
 import ./labels
+import ./post_strips
 import ./railway
 import ./scenery
 import ./signs
@@ -54,6 +56,9 @@ pub view Scene() {
     for index in 0..post_count { <handles.PostHandle index={index}/> }
     if probe.step is some(step) { <g class="ghosts"><Cars rig={workshop.journey[step]}/></g> }
     <g class="cars"><Cars rig={@rig}/></g>
+    if surveyor.is_on {
+      for index in 0..post_count { <post_strips.PostStrip index={index}/> }
+    }
     <Splashes traveled={@rig.piano_at}/>
     if playback.outcome is some(outcome) {
       <signs.Flourish from={drawing.spot(@track.points[@rig.piano_at])} outcome={outcome}/>

@@ -6,25 +6,30 @@ import ../rules/words
 import ../stars { Stars }
 import ../state/playback
 import ../state/saved
+import ../state/surveyor
 import ../state/workshop
+import ./post_strips { PostRanges }
 import ./scene { Scene }
 
 pub view Stage() {
-  <div class="stage on-{workshop.chosen.name}">
-    <div class="caption" role="status" tabindex="-1">
-      if playback.finished is some(ended) and not playback.is_playing {
-        <Verdict ended={ended}/>
-      } else {
-        <hgroup class="brief">
-          <h2>{workshop.site.title}</h2>
-          <p>
-            "The hotel has ordered a {workshop.site.order.piano_kg} kg {workshop.site.piano}. {workshop.site.brief}"
-          </p>
-        </hgroup>
-      }
+  <div>
+    <div class="stage on-{workshop.chosen.name}">
+      <div class="caption" role="status" tabindex="-1">
+        if playback.finished is some(ended) and not playback.is_playing {
+          <Verdict ended={ended}/>
+        } else {
+          <hgroup class="brief">
+            <h2>{workshop.site.title}</h2>
+            <p>
+              "The hotel has ordered a {workshop.site.order.piano_kg} kg {workshop.site.piano}. {workshop.site.brief}"
+            </p>
+          </hgroup>
+        }
+      </div>
+      <Scene/>
+      <Gauges/>
     </div>
-    <Scene/>
-    <Gauges/>
+    if surveyor.is_on { <PostRanges/> }
   </div>
 }
 

@@ -2,6 +2,7 @@
 import storage
 import worker
 import ../rules/control { Control }
+import ../rules/plan { PostIndex }
 import ../rules/strip { Strip }
 import ../rules/survey { Survey }
 import ./workshop
@@ -27,7 +28,14 @@ live current = if @latest is some(it) and it.is_of(workshop.draft, workshop.chos
 
 pub live is_behind = @current is none
 
+var focused_post: PostIndex? = none
+
+// The post whose ranges are given in words.
+pub live listed_post = if workshop.grip?.handle is some(:post(held)) { held } else { @focused_post }
+
 pub fn turn(is_wanted: Bool) { @switch.set(is_wanted) }
+
+pub fn focus_on(post: PostIndex?) { @focused_post = post }
 
 pub fn strip_of(wanted: Control) -> Strip? {
   (try @latest).strip(wanted, workshop.draft, workshop.chosen)
