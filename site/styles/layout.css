@@ -46,6 +46,8 @@ h2 { font-family: var(--font-heading); }
 .verdict h2 small { color: var(--muted-foreground); font-size: 0.7em; font-weight: 400; }
 .verdict p { margin: 0.15rem 0 0; font-size: 0.875rem; line-height: 1.4; }
 .verdict footer { display: flex; align-items: center; justify-content: space-between; margin-top: 0.4rem; }
+.remedy { display: flex; align-items: center; justify-content: space-between; gap: 0.5rem; }
+.remedy button { flex: none; }
 .verdict .tally { font-size: 0.85rem; }
 .verdict .stars { font-size: 1.6rem; }
 
@@ -91,7 +93,8 @@ svg.star.earned { color: var(--gold); fill: var(--gold); opacity: 1; }
   .masthead h1 { font-size: 1.35rem; }
   .masthead [role=tablist] { display: grid; grid-template-columns: repeat(3, 1fr); gap: 0; }
   .masthead [role=tab] { padding: 0.2rem 0; font-size: 0.78rem; }
-  .caption { position: static; width: auto; min-height: 8.75rem; padding: 0.5rem 0.5rem 0; }
+  /* There's room for a proposal, so that the picture doesn't move when a drag sends one away. */
+  .caption { position: static; width: auto; min-height: 9.75rem; padding: 0.5rem 0.5rem 0; }
   .brief h2 { font-size: 1.6rem; }
   .verdict h2 { font-size: 1.15rem; }
   .caption p { font-size: 0.85rem; }

@@ -44,3 +44,6 @@ test "after a change only that control's strip is left, and none on another moun
     expect surveyed.strip(moved, plan, :lake) is none
   }
 }
+
+expect stretches("gorge_54_98_138_180_226_272_319_900", :load)
+  == [(0, 826, :stalled), (827, 1500, :crashed)]

@@ -3,9 +3,12 @@ import ./attempt { Attempt, Goal }
 import ./control { Control }
 import ./mountain { Site }
 import ./plan { Plan }
+import ./proposal { Proposal }
 import ./pulls
 import ./rig { Trip }
+import ./run { Outcome }
 import ./strip { Stretch, Strip }
+import ./sweep { Ending }
 import ./track { Track }
 
 pub fn meters(distance: F64) -> Text { "{distance.to_fixed(1)} m" }
@@ -65,8 +68,8 @@ pub fn headline(tried: Attempt) -> Text {
 pub fn advice(tried: Attempt, site: Site) -> Text {
   match tried.run.outcome {
     :delivered => next_challenge(Goal.all.first_where(goal => not tried.stars.has(goal)))
-    :crashed => "It must arrive below {speed(site.order.speed_limit)}. {crash_remedy(tried)}"
-    :stalled => "{stall_cause(tried, site)} {stall_remedy(tried, site)}"
+    :crashed => "It must arrive below {speed(site.order.speed_limit)}."
+    :stalled => stall_cause(tried, site)
   }
 }
 
@@ -75,15 +78,6 @@ table next_challenge(missed: Goal?) -> Str {
   some(:water) => "Now try it with less water. Every liter dumped early does only part of its work."
   some(:time)  => "Now try it faster. A steep top and a flat bottom give a quick start and a soft stop."
   some(:cost)  => "Now try it cheaper. Stay near the ground, and remember that digging costs the most."
-}
-
-fn crash_remedy(tried: Attempt) -> Str {
-  if tried.plan.trips.is_empty() {
-    return "Load less water, or add a trip to dump some on the way."
-  }
-
-  if tried.run.last().rig.aboard == 0 { return "Load less water, or dump it sooner." }
-  "Load less water, or dump more of it."
 }
 
 fn stall_cause(tried: Attempt, site: Site) -> Text {
@@ -99,20 +93,50 @@ fn compare_pulls(piano: Str, tank: Str) -> Text {
   "There the piano pulls {piano}, and the tank only {tank}."
 }
 
-// The foreman tries a remedy before he offers it, since on some tracks no water would help.
-fn stall_remedy(tried: Attempt, site: Site) -> Str {
-  if gets_farther(Plan { ..tried.plan, trips: [] }, tried) { return "Dump later, or dump less." }
-  if tried.plan.liters == site.tank {
-    return "The tank is full, so steepen the track under it, or ease the piano's climb."
-  }
+// Without the survey, the foreman keeps his figures to himself.
+pub fn remedy(tried: Attempt, offered: Proposal?, has_figures: Bool) -> Text {
+  best = offered else return "No single change helps. See “Stuck? Ask the foreman”."
+  is_upward = best.setting > best.control.setting_in(tried.plan)
+  (change, outcome) = (direction(best.control, is_upward), promise(best.ending.outcome))
+  if not has_figures { return "{change}. That {outcome}." }
 
-  if gets_farther(Plan { ..tried.plan, liters: site.tank }, tried) {
-    return "Add water, or steepen the track under the tank."
-  }
-
-  "Even a full tank gets no farther, so steepen the track under it, or ease the piano's climb."
+  site = tried.on.site()
+  changed = best.applied_to(tried.plan, site)
+  track = changed.track(site)
+  "{change}{figures(best, changed, track)}. That {outcome} {how_it_ends(best.ending, track)}."
 }
 
-fn gets_farther(other: Plan, tried: Attempt) -> Bool {
-  other.run(tried.on.site()).last().rig.piano_at > tried.run.last().rig.piano_at
+fn direction(control: Control, is_upward: Bool) -> Text {
+  amount = if is_upward { "more" } else { "less" }
+  match control {
+    :load => "Load {amount} water"
+    :trip_liters(i) => "Dump {amount} at trip {i + 1}"
+    :trip_place(i) => "Move trip {i + 1} {if is_upward { "later" } else { "earlier" }}"
+    :new_trip => "Add a trip"
+    :post(i) => "{if is_upward { "Raise" } else { "Lower" }} Post {i + 1}"
+  }
+}
+
+fn figures(best: Proposal, changed: Plan, track: Track) -> Text {
+  (figure, unit) = measure(best.control, best.setting, track)
+  match best.control {
+    :load | :trip_liters(_) => ": {figure} {unit}"
+    :trip_place(_) => ", to {figure} {unit}"
+    :post(_) => " to {figure} {unit}"
+    :new_trip => {
+      added = changed.trips.last() else panic("a trip has just been added")
+      " of {figure} {unit} after {meters(track.meters(added.step()))}"
+    }
+  }
+}
+
+table promise(outcome: Outcome) -> Str {
+  :delivered => "delivers"
+  :crashed   => "helps, but still crashes"
+  :stalled   => "helps, but still stalls"
+}
+
+fn how_it_ends(ending: Ending, track: Track) -> Text {
+  if ending.outcome == :stalled { return "after {meters(track.meters(ending.steps))}" }
+  "at {speed(ending.speed)}"
 }

@@ -2,6 +2,7 @@ import ./helpers { generated_plan }
 import ./mountain { Mountain }
 import ./plan { Plan }
 import ./rig { Liters, Trip }
+import ./survey
 
 expect speed(305) == "3.05 m/s" and time(9.91) == "10.0 s" and force(-1234.6) == "-1.23 kN"
 
@@ -10,37 +11,52 @@ fn advice_on(chosen: Mountain, liters: Liters, trips: List<Trip>) -> Text {
   advice(Attempt(Plan { ..Plan.first(site), liters, trips }, chosen), site)
 }
 
-test "the foreman only suggests what can still be done" {
-  expect advice_on(:knuckle, 700, []).contains("Add water")
-  expect advice_on(:knuckle, 800, []).contains("The tank is full")
-  expect advice_on(:meadow, 500, [Trip { place: 10, liters: 500 }]).contains("Dump later")
-  expect advice_on(:meadow, 500, []).contains("add a trip")
-  expect advice_on(:meadow, 500, [Trip { place: 99, liters: 500 }]).contains("dump it sooner")
-  expect advice_on(:meadow, 500, [Trip { place: 99, liters: 5 }]).contains("dump more")
-  expect advice_on(:meadow, 310, []).contains("faster")
+expect advice_on(:meadow, 310, []).contains("faster")
+
+fn remedy_on(code: Str) -> (Text, Text) {
+  (on, plan) = helpers.linked(code)
+  (tried, offered) = (Attempt(plan, on), survey.make(plan, on).proposal)
+  (remedy(tried, offered, false), remedy(tried, offered, true))
 }
 
 test "the foreman doesn't ask for more water when the tank has to start uphill" {
-  uphill = Plan { heights: [37, 75, 113, 150, 188, 225, 320], liters: 200, trips: [] }
-  expect not advice(Attempt(uphill, :meadow), Mountain.meadow.site()).contains("Add water")
+  expect remedy_on("meadow_37_75_113_150_188_225_320_200").0.starts_with("Lower Post 7.")
 }
 
-test "after a stall, following the foreman's advice on water gets the piano farther" (
-  on: Mountain,
-  seed: u32,
-) {
-  (site, tried) = (on.site(), Attempt(generated_plan(on, seed), on))
-  said = advice(tried, site)
-  var followed = copy tried.plan
-  if said.contains("Add water") {
-    followed.apply(:fill(site.tank), site)
-  } else if said.contains("dump less") {
-    for edit trip in followed.trips { trip.liters = 0 }
-  } else {
-    return
+test "each control is named with its direction, and its setting comes only with the survey" {
+  // This track is 93.0 m long, and its trip dumps 100 L halfway.
+  (on, plan) = helpers.linked("meadow_37_75_113_150_188_225_262_200_50_100")
+  (control, setting, bare, full) = each(
+    (Control.load, 201, "Load more water", ": 201 L"),
+    (Control.load, 199, "Load less water", ": 199 L"),
+    (Control.trip_liters(0), 101, "Dump more at trip 1", ": 101 L"),
+    (Control.trip_liters(0), 99, "Dump less at trip 1", ": 99 L"),
+    (Control.trip_place(0), 80, "Move trip 1 later", ", to 74.4 m"),
+    (Control.trip_place(0), 10, "Move trip 1 earlier", ", to 9.3 m"),
+    (Control.post(2), 114, "Raise Post 3", " to 11.4 m"),
+    (Control.post(2), 112, "Lower Post 3", " to 11.2 m"),
+  )
+  offered = Proposal {
+    control,
+    setting,
+    ending: Ending { outcome: :crashed, steps: 500, speed: 405 },
   }
 
-  expect Attempt(followed, on).meters_climbed() > tried.meters_climbed()
+  expect remedy(Attempt(plan, on), offered, false) == "{bare}. That helps, but still crashes."
+  expect remedy(Attempt(plan, on), offered, true)
+    == "{bare}{full}. That helps, but still crashes at 4.05 m/s."
+}
+
+test "the speed or distance that the foreman promises is the one that the next run's headline gives" {
+  set_time_limit(120s)
+  on = each(Mountain.all)
+  plan = generated_plan(on, u32(each(100..104) + 4 * Int(on)))
+  offered = survey.make(plan, on).proposal else return
+  next = headline(Attempt(offered.applied_to(plan, on.site()), on))
+    .replace("Delivered", "delivers")
+    .replace("Hit the buffers", "crashes")
+    .replace("Stalled", "stalls")
+  expect remedy(Attempt(plan, on), offered, true).ends_with(" {next}.")
 }
 
 test "pulls with the same figure are too evenly matched, and no others are" {

@@ -1,6 +1,6 @@
 // On Cowbell Meadow, post 4 begins 15 m up, and is drawn at (545, 410).
-import test_tabs { BoundingBox, BrowserTab, css, open_tab }
-import ../helpers { begin_drag, open_mountain, post_height, run_to_end }
+import test_tabs { BoundingBox, BrowserTab, css, open_tab, wait }
+import ../helpers { begin_drag, open_mountain, post_height, run_to_end, surveyed }
 import ../rules/helpers as plans
 import ../rules/mountain { Mountain }
 import ../rules/plan { Plan }
@@ -231,6 +231,19 @@ test "at any width, nothing that's laid over the picture can hide a drop" {
   tab = open_stairs([53, 65, 73])
   run_to_end(tab)
   tab.click("One liter more")
+  expect_no_hidden_drop(tab)
+}
+
+test "nor can a verdict with a long proposal and its button" {
+  set_time_limit(120s)
+  tab = surveyed("/?plan=knuckle_32_130_168_186_234_190_335_420")
+  run_to_end(tab)
+  wait(3s)
+  expect tab.is_visible("Try it")
+  expect_no_hidden_drop(tab)
+}
+
+fn expect_no_hidden_drop(tab: BrowserTab) {
   boxes = farthest_drops()
   for width in [705, 767, 768, 800, 816, 992, 993, 1024, 1099, 1100, 1148, 1152, 1280] {
     tab.resize(width, 800)

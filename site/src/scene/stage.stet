@@ -42,6 +42,7 @@ view Verdict(ended: Attempt) {
       {words.headline(ended)}
     </h2>
     <p>{words.advice(ended, workshop.site)}</p>
+    if surveyor.needs_remedy { <Remedy ended={ended}/> }
     if @is_delivered {
       if not playback.was_counted { <p><b>"A shared railway, so this run isn't counted."</b></p> }
       <footer>
@@ -52,6 +53,21 @@ view Verdict(ended: Attempt) {
           <Tally/>
         }
       </footer>
+    }
+  </div>
+}
+
+view Remedy(ended: Attempt) {
+  <div class="remedy">
+    if surveyor.current is some(surveyed) {
+      <p>{words.remedy(ended, surveyed.proposal, surveyor.is_on)}</p>
+      if surveyor.is_on and surveyed.proposal is some(offered) {
+        <button class="small" on.click={workshop.try_out(offered, ended.plan)}>"Try it"</button>
+      }
+    } else if surveyor.is_cut_off {
+      <p>"The foreman is waiting for the network…"</p>
+    } else {
+      <p>"The foreman is thinking…"</p>
     }
   </div>
 }

@@ -5,6 +5,7 @@ import ../rules/control { Control }
 import ../rules/plan { PostIndex }
 import ../rules/strip { Strip }
 import ../rules/survey { Survey }
+import ./playback
 import ./workshop
 
 // A drag changes the plan on every frame, so the work waits for a pause.
@@ -14,19 +15,20 @@ const retry_after = 2s
 live switch = storage.slot("survey", false)
 pub live is_on = @switch.value
 
-// The newest survey. It's only ever read by asking it about the plan on show.
-var latest: Survey? = none
+// The newest survey, and that of the last run, to which Undo often goes back. They're only ever
+// read by asking them about the plan on show.
+var kept: List<Survey> = []
 
 // Whether the last try at fetching the worker failed.
 pub var is_cut_off = false
 
-live current = if @latest is some(it) and it.is_of(workshop.draft, workshop.chosen) {
-  it
-} else {
-  none
-}
-
+pub live current = @kept.first_where(it => it.is_of(workshop.draft, workshop.chosen))
 pub live is_behind = @current is none
+
+// The foreman needs a survey of a plan that has just failed, even if the player isn't shown it.
+pub live needs_remedy = playback.finished is some(ended)
+  and ended.run.outcome != :delivered
+  and ended.plan == workshop.draft
 
 var focused_post: PostIndex? = none
 
@@ -38,11 +40,11 @@ pub fn turn(is_wanted: Bool) { @switch.set(is_wanted) }
 pub fn focus_on(post: PostIndex?) { @focused_post = post }
 
 pub fn strip_of(wanted: Control) -> Strip? {
-  (try @latest).strip(wanted, workshop.draft, workshop.chosen)
+  @kept.filter_map(it => it.strip(wanted, workshop.draft, workshop.chosen)).first()
 }
 
 task catch_up {
-  run while @is_on and @is_behind
+  run while (@is_on or @needs_remedy) and @is_behind
   restart on workshop.draft, workshop.chosen
 
   (plan, on) = (workshop.draft, workshop.chosen)
@@ -51,7 +53,8 @@ task catch_up {
     made = await worker.run(() => survey.make(plan, on))
     @is_cut_off = made is none
     if made is some(done) {
-      @latest = done
+      @kept.retain(it => playback.finished is some(ran) and it.is_of(ran.plan, ran.on))
+      @kept.push(done)
       return
     }
 

@@ -3,6 +3,7 @@ import ../rules/attempt { Attempt }
 import ../rules/bench { Bench }
 import ../rules/mountain { Mountain }
 import ../rules/plan { Change, Plan, PostIndex }
+import ../rules/proposal { Proposal }
 import ../rules/rig
 import ../rules/run { Frame }
 import ./playback
@@ -121,6 +122,12 @@ pub fn adopt(other: Plan) {
   finish_gesture()
   @benches[Int(@chosen)].change_to(other)
   settle()
+}
+
+// A proposal is only good for the plan that ran, which another tab may have just changed.
+pub fn try_out(offered: Proposal, ran: Plan) {
+  finish_gesture()
+  if @draft == ran { adopt(offered.applied_to(ran, @site)) }
 }
 
 pub fn show_shared(shared: Plan) {

@@ -1,0 +1,142 @@
+import test_tabs { BrowserTab, css, open_tab, wait }
+import ../helpers {
+  close_trips_link, enter, open_mountain, post_height, run_to_end, run_with, stars_on_record,
+  surveyed, verdict,
+}
+
+with test_tabs
+
+fn remedy(tab: BrowserTab) -> List<Text> { tab.texts(css(".remedy p")) }
+
+// Runs the plan on show, and gives the foreman his three seconds.
+fn run_and_ask(tab: BrowserTab) -> List<Text> {
+  run_to_end(tab)
+  wait(3s)
+  verdict(tab) + remedy(tab)
+}
+
+test "Try it makes the change, but runs nothing and earns nothing" {
+  set_time_limit(120s)
+  tab = surveyed("/")
+  enter(tab, "Liters in the tank", "400")
+  expect run_and_ask(tab)
+    == ["Hit the buffers at 5.63 m/s", "Load less water: 316 L. That delivers at 3.49 m/s."]
+  tab.click("Try it")
+  wait(3s)
+  expect tab.value("Liters in the tank") == "316" and tab.is_visible("Release the brake")
+  expect tab.count(css(".logbook tbody tr")) == 1 and stars_on_record(tab) is none
+  expect run_and_ask(tab) == ["Delivered at 3.49 m/s"] and stars_on_record(tab) == 2
+}
+
+test "the headline doesn't wait, and the figures and Try it come only with the survey" {
+  set_time_limit(120s)
+  tab = open_tab("/")
+  open_mountain(tab, "Devil's Gorge")
+  run_with(tab, 900)
+  expect verdict(tab) + remedy(tab) == ["Hit the buffers at 10.36 m/s", "The foreman is thinking…"]
+  wait(3s)
+  expect remedy(tab) == ["Add a trip. That delivers."] and not tab.is_visible("Try it")
+  expect tab.count(css(".stretch, .ranges")) == 0
+
+  tab.click(css("#survey"))
+  proposed: List<Text> = ["Add a trip of 790 L after 47.6 m. That delivers at 2.48 m/s."]
+  expect remedy(tab) == proposed and tab.texts(css("#load-ranges")) == ["No load delivers."]
+  tab.click("Try it")
+  expect remedy(tab) == [] and not tab.is_visible("Try it")
+  wait(3s)
+  expect tab.value("Liters for trip 1") == "790" and tab.texts(css(".trip-distance")) == ["47.6 m"]
+  expect tab.texts(css("#size-0-ranges")) == ["Delivers for 790–825 L."] and remedy(tab) == []
+
+  tab.click("Undo")
+  expect tab.count(css(".trip-row")) == 0 and remedy(tab) == proposed and tab.is_visible("Try it")
+}
+
+test "a post is lowered or raised to its nearest height that delivers" {
+  set_time_limit(120s)
+  tab = surveyed("/?plan=gorge_38_80_130_140_230_260_300_440")
+  expect run_and_ask(tab)
+    == ["Stalled after 32.5 m", "Lower Post 1 to 2.0 m. That delivers at 2.11 m/s."]
+  tab.press_in("Post 1", "up")
+  expect remedy(tab) == [] and run_and_ask(tab)[1].starts_with("Raise Post 1 to 5.6 m.")
+}
+
+test "three proposals in a row get the piano up Granite Knuckle" {
+  set_time_limit(120s)
+  tab = surveyed("/")
+  open_mountain(tab, "Granite Knuckle")
+  for (headline, proposed) in [
+    ("Stalled after 15.6 m", "Lower Post 6 to 19.0 m. That helps, but still stalls after 36.1 m."),
+    ("Stalled after 36.1 m", "Load more water: 763 L. That helps, but still crashes at 8.27 m/s."),
+    ("Hit the buffers at 8.27 m/s", "Add a trip of 474 L after 51.9 m. That delivers at 2.49 m/s."),
+  ] {
+    expect run_and_ask(tab) == [headline, proposed]
+    tab.click("Try it")
+  }
+
+  expect run_and_ask(tab) == ["Delivered at 2.49 m/s"] and stars_on_record(tab) == 0
+}
+
+test "cars that never move may have no remedy, or pulls that are too evenly matched" {
+  set_time_limit(120s)
+  tab = surveyed("/")
+  enter(tab, "Liters in the tank", "238")
+  expect run_and_ask(tab)
+    == ["The cars never moved", "Load more water: 276 L. That delivers at 1.54 m/s."]
+  expect tab.has_text(css(".verdict"), "the pulls are too evenly matched")
+  open_mountain(tab, "Giant's Stairs")
+  expect run_and_ask(tab)
+    == ["The cars never moved", "No single change helps. See “Stuck? Ask the foreman”."]
+  expect not tab.is_visible("Try it")
+}
+
+test "a friend's railway becomes the player's own by Try it, and not by being surveyed" {
+  set_time_limit(120s)
+  tab = surveyed(close_trips_link)
+  expect run_and_ask(tab)
+    == ["Stalled after 92.8 m", "Load more water: 1293 L. That delivers at 0.23 m/s."]
+  (is_tried, liters, height) = each((false, "550", "7.8 m"), (true, "1293", "6.6 m"))
+  if is_tried { tab.click("Try it") }
+  tab.reload()
+  expect tab.value("Liters in the tank") == liters and post_height(tab, 1) == height
+  expect stars_on_record(tab) is none
+}
+
+test "there's no proposal after a delivery" {
+  set_time_limit(120s)
+  tab = surveyed("/?plan=whaleback_10_119_140_185_216_248_302_721_72_866_50_0")
+  expect run_and_ask(tab) == ["Delivered at 2.81 m/s"] and not tab.is_visible("Try it")
+}
+
+test "a plan that's changed while the foreman thinks gets no proposal until it's back" {
+  set_time_limit(120s)
+  tab = open_tab("/")
+  run_with(tab, 400)
+  wait(each(0ms, 155ms))
+  tab.click("One liter more")
+  wait(3s)
+  expect remedy(tab) == []
+  tab.click("One liter less")
+  wait(3s)
+  expect remedy(tab) == ["Load less water. That delivers."]
+}
+
+test "Try it never overwrites a save of another tab's that this one hasn't heard of" {
+  set_time_limit(120s)
+  tab = surveyed("/")
+  _ = run_and_ask(tab)
+  saved_plan = `{"meadow":{"heights":[37,75,113,160,188,225,262],"liters":123,"trips":[]}}`
+  tab.store(:local, "drafts", saved_plan, is_heard: false)
+  tab.click("Try it")
+  expect tab.value("Liters in the tank") == "123" and post_height(tab, 4) == "16.0 m"
+}
+
+test "on a phone, the picture stays still as a proposal comes and goes" {
+  set_time_limit(120s)
+  tab = surveyed("/?plan=knuckle_32_130_168_186_234_190_335_{each(420, 800)}")
+  tab.resize(each(320, 360, 390), 800)
+  top = tab.bounding_box(css(".scene")).y
+  _ = run_and_ask(tab)
+  expect tab.bounding_box(css(".scene")).y - tab.bounding_box(css(".page")).y == top
+  tab.click("Try it")
+  expect tab.bounding_box(css(".scene")).y - tab.bounding_box(css(".page")).y == top
+}
