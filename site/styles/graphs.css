@@ -29,3 +29,6 @@
 .plot .cursor { stroke: var(--foreground); }
 .plot .ending path { stroke: var(--tone); stroke-width: 1.5; }
 .plot .ending text { fill: var(--tone); stroke: var(--sheet); stroke-width: 4; paint-order: stroke; font-weight: 700; }
+.trip-mark path { fill: none; stroke: var(--water); stroke-dasharray: 3 2; }
+.trip-mark circle { fill: #166fb0; stroke: var(--sheet); }
+.plot .trip-mark text { fill: #fff; font-size: 14px; font-weight: 700; text-anchor: middle; }

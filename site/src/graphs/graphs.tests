@@ -93,3 +93,35 @@ test "Alt+Right leaves a graph's figures as they were" {
   tab.press("alt+right")
   expect tab.texts(css(".pull-graph .key b")) == ["8.36 kN", "1.93 kN"]
 }
+
+test "both graphs mark each trip where the tank strikes it, and follow a change" {
+  tab = lake_with_trip()
+  tab.type("Place of trip 1", "80")
+  for graph in [".pull-graph", ".speed-graph"] {
+    expect tab.texts(css("{graph} .trip-mark text")) == ["1"]
+    expect tab.attribute(css("{graph} .trip-mark path"), "d") == "M346.0 150V46L346 35"
+  }
+
+  tab.click("Remove trip 1")
+  expect tab.count(css(".trip-mark")) == 0
+}
+
+test "the numbers of close trips are apart, in the graph, and clear of how the run ended" {
+  set_time_limit(120s)
+  (places, from_right) = each(([60, 60, 61], "321"), ([1, 1, 1], "321"), ([99, 98, 99], "312"))
+  trips = "{places[0]}_318_{places[1]}_654_{places[2]}_342"
+  tab = open_tab("/?plan=staircase_66_96_191_223_274_327_355_1152_{trips}")
+  tab.resize(390, 800)
+  run_with(tab, 1152)
+  for graph in [".pull-graph", ".speed-graph"] {
+    expect tab.texts(css("{graph} .trip-mark text")).join("") == from_right
+    (plot, ending) =
+      (tab.bounding_box(css("{graph} .plot")), tab.bounding_box(css("{graph} .ending text")))
+    badges = tab.bounding_boxes(css("{graph} .trip-mark circle"))
+    for i, badge in badges {
+      expect badges[..i].all(other => badge.x + badge.width <= other.x)
+        and not badge.overlaps(ending)
+      expect plot.x <= badge.x and badge.x + badge.width <= plot.x + plot.width
+    }
+  }
+}

@@ -1,14 +1,19 @@
-// What both graphs have: their axes, the mark of how the run ended, and a cursor.
+// What both graphs have: their axes, the marks of the trips and of how the run ended, and a cursor.
 import ../arrow_keys
 import ../rules/run { Outcome }
 import ../rules/track { steps }
 import ../rules/words
+import ../scene/drawing
 import ../state/playback
 import ../state/probe
 import ../state/workshop
 import ./axes { Scale }
 
 const meters_per_tick = 20
+
+// The trips' numbers are in a row below the word on how the run ended.
+const badge_y = 26.0
+const badge_radius = 9.0
 
 pub view Plot(label: Str, scale: Scale, children: view()) {
   <svg
@@ -38,6 +43,7 @@ pub view Plot(label: Str, scale: Scale, children: view()) {
     if probe.step is some(step) {
       <path class="cursor" d="M{axes.x(step)} {axes.top}V{axes.bottom}"/>
     }
+    <TripMarks/>
   </svg>
 }
 
@@ -59,6 +65,23 @@ view Grid(scale: Scale) {
     >
       "{meters} m"
     </text>
+  }
+}
+
+// The numbers of close trips stand side by side, and each has a line to its true place.
+view TripMarks() {
+  live trips = workshop.draft.trips
+  live from_right = List.filled_by(@trips.size, i => i).sorted_by(i => @trips[i].place).reversed()
+  live places = @from_right.map(i => axes.x(@trips[i].step()))
+  live badges = drawing.side_by_side(@places, 2.0 * badge_radius + 2.0, axes.right)
+
+  for rank, index in @from_right key index {
+    (x, badge_x) = (@places[rank], @badges[rank])
+    <g class="trip-mark">
+      <path d="M{x.to_fixed(1)} {axes.bottom}V{badge_y + 20.0}L{badge_x} {badge_y + badge_radius}"/>
+      <circle cx={badge_x} cy={badge_y} r={badge_radius}/>
+      <text x={badge_x} y={badge_y + 5.0}>"{index + 1}"</text>
+    </g>
   }
 }
 

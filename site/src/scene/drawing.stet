@@ -42,3 +42,15 @@ pub fn meters_across(place: Spot) -> F64 { (place.x - valley.x) / units_per_mete
 
 // The height of a post whose top is drawn here.
 pub fn decimeters_at(top: Spot) -> Int { (valley.y - top.y).round().to_int_clamped() }
+
+// Moves figures apart until they're `spacing` from each other, and none is past `farthest`. Both
+// lists go from right to left.
+pub fn side_by_side(wanted: [F64], spacing: F64, farthest: F64) -> List<F64> {
+  // Where each figure would have a tight row of them all begin, so as to be where it's wanted.
+  starts = List.filled_by(wanted.size, rank => wanted[rank] + F64(rank) * spacing)
+  List.filled_by(wanted.size, rank => {
+    // The figures on each side may push it away, and it settles halfway between the two.
+    (down, up) = (starts[..=rank].min() else never, starts[rank..].max() else never)
+    wanted[rank] + (min((down + up) / 2.0, farthest) - starts[rank])
+  })
+}

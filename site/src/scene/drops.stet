@@ -21,16 +21,10 @@ pub fn on_rails(track: Track, trip: Trip) -> Point { track.points[steps - trip.s
 pub fn place(track: Track, trips: [Trip]) -> List<Spot> {
   from_summit = List.filled_by(trips.size, i => i).sorted_by(i => trips[i].place)
   wanted = from_summit.map(i => on_rails(track, trips[i]).x)
-
-  // Where each drop would have a tight row of them all begin, so as to hang under its own trip.
-  starts = List.filled_by(trips.size, rank => wanted[rank] + F64(rank) * spacing)
   var middles = List.filled(trips.size, Spot { x: 0.0, y: 0.0 })
-  for rank, i in from_summit {
-    // The drops on each side may push it away, and it settles halfway between the two.
-    (down, up) = (starts[..=rank].min() else never, starts[rank..].max() else never)
-    x = wanted[rank] + (min((down + up) / 2.0, farthest) - starts[rank])
+  for rank, x in drawing.side_by_side(wanted, spacing, farthest) {
     above = drawing.spot(Point { x, y: track.points[track.step_at(x)].y })
-    middles[i] = Spot { x: above.x, y: min(above.y + depth, lowest) }
+    middles[from_summit[rank]] = Spot { x: above.x, y: min(above.y + depth, lowest) }
   }
 
   middles
