@@ -5,11 +5,11 @@
 
 .end-flag .pole { stroke: var(--sky-ink); stroke-width: 2; stroke-dasharray: 4 3; }
 .end-flag rect { fill: var(--flag); stroke: #fff; stroke-width: 2; }
-.end-flag text { fill: #fff; font-size: 18px; }
+.end-flag text { fill: #fff; }
 
 .ghosts { opacity: 0.55; }
 .car, .splash, .note, .loose-key { pointer-events: none; }
-.splash text { fill: #fff; stroke: #166fb0; stroke-width: 5; stroke-linejoin: round; paint-order: stroke; font-size: 17px; }
+.splash text { fill: #fff; stroke: #166fb0; stroke-width: 0.3em; stroke-linejoin: round; paint-order: stroke; }
 
 /* These only show while they're moving. */
 .splash circle { fill: #4db8ff; opacity: 0; }

@@ -1,4 +1,6 @@
-// Finds room for each splash's label, where it hides no handle, no other label and not the sign.
+// Finds room for each splash's label and the sign at the end of a run, where they hide no handle,
+// no other label and not the marked speed.
+import ../rules/attempt { Attempt }
 import ../rules/mountain { Site }
 import ../rules/plan { Plan }
 import ../rules/rig { Splash }
@@ -8,6 +10,11 @@ import ./drops
 
 // From any farther, a label wouldn't seem to belong to its splash.
 const reach = 180.0
+
+const desk_type = 17
+
+// In any narrower window, the picture would have no room for type of 10 pixels.
+const narrowest_window = 280
 
 data Area { middle: Spot, width: F64, height: F64 }
 
@@ -21,17 +28,73 @@ fn Area.is_in_picture(self) -> Bool {
     and @height / 2.0 <= @middle.y <= drawing.height - @height / 2.0
 }
 
+// What the signs have to allow for. The size of their type is in the picture's units.
+pub data Layout { type_size: Int = desk_type, has_strips: Bool = false }
+
+// The type that's at least 10 pixels high in a window this wide, which has up to 32 of margin.
+pub fn type_size(window_width: Int) -> Int {
+  max(desk_type, 12_000.ceil_div(max(window_width, narrowest_window) - 32))
+}
+
+// How many times larger than at a desk a label is drawn, and the sign at the end of a run.
+fn Layout.label_scale(self) -> F64 { F64(@type_size) / F64(desk_type) }
+
+pub fn Layout.flag_scale(self) -> F64 { max(1.0, F64(@type_size) / 18.0) }
+
+fn Layout.label_at(self, middle: Spot) -> Area {
+  Area { middle, width: 82.0 * @label_scale(), height: 24.0 * @label_scale() }
+}
+
 // The middle of each label. A label never moves when a later splash is made.
-pub fn place(splashes: [Splash], plan: Plan, site: Site, track: Track) -> List<Spot> {
+pub fn place(
+  splashes: [Splash],
+  plan: Plan,
+  site: Site,
+  track: Track,
+  layout: Layout,
+) -> List<Spot> {
   var taken = figures(plan, site, track), middles = List<Spot>()
   for splash in splashes {
     badge = drawing.spot(track.points[splash.tank_at]).plus(0.0, drops.depth)
-    label = room_near(badge, taken)
+    label = room_near(badge, strips(site, layout) + copy taken, layout)
+      else room_near(badge, taken, layout)
+      else panic("a mountain's few trips can't fill all the room round one of them")
     middles.push(label.middle)
     taken.push(label)
   }
 
   middles
+}
+
+// The middle of the sign at the end of a run. It's above the piano, and clear of the plan on show.
+pub fn place_flag(
+  ended: Attempt,
+  labels: [Spot],
+  plan: Plan,
+  track: Track,
+  layout: Layout,
+) -> Spot {
+  (site, rig) = (ended.on.site(), ended.run.last().rig)
+  cars = [rig.piano_at, rig.tank_at].map(step => {
+    Area {
+      middle: drawing.spot(ended.track.points[step]).plus(0.0, -35.0),
+      width: 56.0,
+      height: 70.0,
+    }
+  })
+
+  taken =
+    figures(plan, site, track) + strips(site, layout) + labels.map(it => layout.label_at(it)) + cars
+  (width, height) = (90.0 * layout.flag_scale(), 32.0 * layout.flag_scale())
+  wanted = cars[0].middle.plus(0.0, -54.0 - height / 2.0)
+  var spots = List<Area>()
+  for column in -12..=12 {
+    for row in -36..=3 {
+      spots.push(Area { middle: wanted.plus(F64(column) * 22.0, F64(row) * 13.0), width, height })
+    }
+  }
+
+  (nearest_free(spots, wanted, taken) else panic("there's always room in the sky")).middle
 }
 
 // These are their sizes on a phone, where scene.css draws them largest.
@@ -47,25 +110,39 @@ fn figures(plan: Plan, site: Site, track: Track) -> List<Area> {
   areas + [Area { middle: drawing.speed_sign(site).plus(0.0, 16.0), width: 86.0, height: 86.0 }]
 }
 
-// A label goes below the rails if it can. In the valley, the drops may have left no room there.
-fn room_near(badge: Spot, taken: [Area]) -> Area {
-  room_in_rows(-1, 8, badge, taken)
-    else room_in_rows(-12, -2, badge, taken)
-    else panic("a mountain's few trips can't fill all the room round one of them")
+// Each post's guide, with its strip on one side and its pointers on the other.
+fn strips(site: Site, layout: Layout) -> List<Area> {
+  if not layout.has_strips { return [] }
+  List.filled_by(site.posts.size, i => {
+    (low, high) = (drawing.post_top(i, site.posts[i].low), drawing.post_top(i, site.posts[i].high))
+    Area {
+      middle: Spot { x: low.x + 3.0, y: (low.y + high.y) / 2.0 },
+      width: 88.0,
+      height: low.y - high.y + 12.0,
+    }
+  })
 }
 
-fn room_in_rows(top: Int, bottom: Int, badge: Spot, taken: [Area]) -> Area? {
-  var free = List<Area>()
+// A label goes below the rails if it can. In the valley, the drops may have left no room there.
+fn room_near(badge: Spot, taken: [Area], layout: Layout) -> Area? {
+  room_in_rows(-1, 8, badge, taken, layout) else room_in_rows(-12, -2, badge, taken, layout)
+}
+
+fn room_in_rows(top: Int, bottom: Int, badge: Spot, taken: [Area], layout: Layout) -> Area? {
+  scale = layout.label_scale()
+  var spots = List<Area>()
   for column in -8..=8 {
     for row in top..=bottom {
-      middle = badge.plus(F64(column) * 22.0, F64(row) * 13.0)
-      if middle.distance_to(badge) >= reach { continue }
-      label = Area { middle, width: 82.0, height: 24.0 }
-      if label.is_in_picture() and not taken.any(it => it.overlaps(label)) { free.push(label) }
+      middle = badge.plus(F64(column) * 22.0 * scale, F64(row) * 13.0 * scale)
+      if middle.distance_to(badge) < reach * scale { spots.push(layout.label_at(middle)) }
     }
   }
 
   // The rails rise to the right, so that side has more room.
-  wanted = badge.plus(50.0, 0.0)
+  nearest_free(spots, badge.plus(50.0, 0.0), taken)
+}
+
+fn nearest_free(spots: [Area], wanted: Spot, taken: [Area]) -> Area? {
+  free = spots.filter(spot => spot.is_in_picture() and not taken.any(it => it.overlaps(spot)))
   free.min_by(it => it.middle.distance_to(wanted))
 }

@@ -13,7 +13,7 @@ fn evenly_spaced(on: Mountain, seed: u32, last: Place, gap: Gap) -> Plan {
 fn expect_room(on: Mountain, crowded: Plan) {
   site = on.site()
   (track, splashes) = (crowded.track(site), rig.splashes(site.tank, crowded.trips, 500))
-  for i, middle in place(splashes, crowded, site, track) {
+  for i, middle in place(splashes, crowded, site, track, Layout {}) {
     badge = drawing.spot(track.points[splashes[i].tank_at]).plus(0.0, 46.0)
     expect (middle.x - badge.x).hypot(middle.y - badge.y) < 180.0
 
@@ -37,4 +37,42 @@ test "on any track, every label finds room near its own trip" (
 test "labels find room in the valley, where the drops fill the space below the rails" {
   on = each(Mountain.knuckle, Mountain.staircase)
   expect_room(on, evenly_spaced(on, u32(each(0..5)), each(95..=99), 1))
+}
+
+type WindowWidth = Int where 280 <= it <= 1280
+
+test "in any window, the type is at least 10 pixels high" (width: WindowWidth) {
+  expect type_size(width) * (width - 32) >= 10 * 1200 and type_size(1280) == 17
+}
+
+test "at any size, with strips or without, the labels and the sign find room and hide nothing" (
+  on: Mountain,
+  seed: u32,
+  around: Place,
+  width: WindowWidth,
+  has_strips: Bool,
+) {
+  set_time_limit(120s)
+  (site, layout) = (on.site(), Layout { type_size: type_size(width), has_strips })
+  plan = crowded_plan(on, seed, around)
+  track = plan.track(site)
+  middles = place(rig.splashes(site.tank, plan.trips, 500), plan, site, track, layout)
+
+  // The sign stays while the plan is changed, so it may be that of any other run.
+  ran = if seed % 2 == 0 { plan } else { generated_plan(on, seed / 2) }
+  flag = place_flag(Attempt(ran, on), middles, plan, track, layout)
+  size = F64(layout.type_size)
+  signs = middles.map(middle => Area { middle, width: 4.8 * size, height: 1.4 * size })
+    + [Area { middle: flag, width: 4.9 * size, height: 1.7 * size }]
+  handles = drops.place(track, plan.trips)
+      .map(it => Area { middle: it.plus(0.0, -6.0), width: 44.0, height: 60.0 })
+    + List.filled_by(7, i => Area {
+      middle: drawing.post_top(i, plan.heights[i]),
+      width: 41.0,
+      height: 41.0,
+    })
+
+  for i, sign in signs {
+    expect sign.is_in_picture() and not (handles + signs[..i]).any(it => it.overlaps(sign))
+  }
 }

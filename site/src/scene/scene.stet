@@ -1,7 +1,6 @@
 // The picture of the mountain, from back to front.
 import ../rules/mountain { post_count }
 import ../rules/rig { Rig }
-import ../rules/track { Step }
 import ../state/playback
 import ../state/probe
 import ../state/surveyor
@@ -10,17 +9,30 @@ import ./cars
 import ./drawing
 import ./drops
 import ./handles
-import ./labels
+import ./labels { Layout }
 import ./post_strips
 import ./railway
 import ./scenery
 import ./signs
+
+// The picture shrinks with the window, and the type on its signs mustn't.
+var window_width = Window.size().0
+
+task follow_window {
+  loop {
+    await Window.wait_for(["resize"])
+    @window_width = Window.size().0
+  }
+}
 
 pub view Scene() {
   live site = workshop.site
   live track = workshop.track
   live rig = workshop.frame.rig
   live drop_middles = drops.place(@track, workshop.draft.trips)
+  live layout = Layout { type_size: labels.type_size(@window_width), has_strips: surveyor.is_on }
+  live splashes = rig.splashes(workshop.draft.liters, workshop.draft.trips, @rig.piano_at)
+  live label_middles = labels.place(@splashes, workshop.draft, @site, @track, @layout)
 
   <svg
     class="scene"
@@ -42,7 +54,11 @@ pub view Scene() {
     <scenery.Foreground chosen={workshop.chosen}/>
     <signs.SpeedSign site={@site}/>
     if playback.finished is some(ended) and not playback.is_playing {
-      <signs.EndFlag ended={ended}/>
+      <signs.EndFlag
+        ended={ended}
+        middle={labels.place_flag(ended, @label_middles, workshop.draft, @track, @layout)}
+        scale={@layout.flag_scale()}
+      />
     }
     <railway.Line site={@site} track={@track}/>
     <railway.Rope track={@track} rig={@rig}/>
@@ -59,7 +75,14 @@ pub view Scene() {
     if surveyor.is_on {
       for index in 0..post_count { <post_strips.PostStrip index={index}/> }
     }
-    <Splashes traveled={@rig.piano_at}/>
+    for i, splash in @splashes key splash.tank_at {
+      <signs.Splash
+        from={drawing.spot(@track.points[splash.tank_at])}
+        liters={splash.liters}
+        label={@label_middles[i]}
+        type_size={@layout.type_size}
+      />
+    }
     if playback.outcome is some(outcome) {
       <signs.Flourish from={drawing.spot(@track.points[@rig.piano_at])} outcome={outcome}/>
     }
@@ -77,17 +100,4 @@ view Cars(rig: Rig) {
     rig={rig}
     is_grand={workshop.site.piano.ends_with("grand")}
   />
-}
-
-view Splashes(traveled: Step) {
-  live made = rig.splashes(workshop.draft.liters, workshop.draft.trips, traveled)
-  live middles = labels.place(@made, workshop.draft, workshop.site, workshop.track)
-
-  for i, splash in @made key splash.tank_at {
-    <signs.Splash
-      from={drawing.spot(workshop.track.points[splash.tank_at])}
-      liters={splash.liters}
-      label={@middles[i]}
-    />
-  }
 }

@@ -1,6 +1,6 @@
 import random
-import test_tabs { BrowserTab, css, open_tab }
-import ../helpers { gauges, run_with }
+import test_tabs { BrowserTab, css, open_tab, wait }
+import ../helpers { close_trips_link, gauges, run_with, surveyed }
 
 with test_tabs
 
@@ -54,6 +54,31 @@ test "wherever the trips stand, each label is in the picture and hides no other 
       expect not (figures + labels[..i]).any(other => other.overlaps(label))
       expect picture.x <= label.x and label.x + label.width <= picture.x + picture.width
       expect picture.y <= label.y and label.y + label.height <= picture.y + picture.height
+    }
+  }
+}
+
+test "on a phone, the labels and the sign have 10-pixel type, and hide no handle or strip" {
+  set_time_limit(120s)
+  tab = surveyed(close_trips_link)
+  (liters, words) =
+    each((1152, ["Stalled", "−972 L", "−180 L"]), (1800, ["Crash!", "−972 L", "−342 L"]))
+  run_with(tab, liters)
+  wait(3s)
+  expect tab.texts(css(".end-flag text, .splash text")).join(" ") == words.join(" ")
+  for width in [740, 390, 320] {
+    tab.resize(width, 800)
+    picture = tab.bounding_box(css(".scene"))
+    for word in words {
+      size = tab.attribute(css(".scene text", text: word), "font-size")?.to_float() else 0.0
+      expect size * picture.width / 1200.0 >= 10.0
+    }
+
+    signs = tab.bounding_boxes(css(".end-flag rect, .splash text"))
+    figures = tab.bounding_boxes(css(".knob, .backing, .speed-sign circle"))
+    for i, sign in signs {
+      expect not (figures + signs[..i]).any(other => other.overlaps(sign))
+      expect picture.y <= sign.y and sign.height >= 10.0
     }
   }
 }

@@ -13,7 +13,7 @@ pub view SpeedSign(site: Site) {
   </g>
 }
 
-pub view Splash(from: Spot, liters: Int, label: Spot) {
+pub view Splash(from: Spot, liters: Int, label: Spot, type_size: Int) {
   <g class="splash" transform={from.translation()}>
     for i in 0..18 {
       <circle
@@ -23,7 +23,7 @@ pub view Splash(from: Spot, liters: Int, label: Spot) {
         style.animation-delay="{i * 22}ms"
       />
     }
-    <text x={label.x - from.x} y={label.y - from.y + 6.0}>"−{liters} L"</text>
+    <text x={label.x - from.x} y={label.y - from.y + 0.35 * F64(type_size)} font-size={type_size}>"−{liters} L"</text>
   </g>
 }
 
@@ -33,13 +33,16 @@ table flag_text(outcome: Outcome) -> Str {
   :crashed   => "Crash!"
 }
 
-pub view EndFlag(ended: Attempt) {
+pub view EndFlag(ended: Attempt, middle: Spot, scale: F64) {
   live place = drawing.spot(ended.track.points[ended.run.last().rig.piano_at])
+  live sign = middle.plus(-@place.x, -@place.y)
 
   <g class="end-flag {ended.run.outcome.name}" transform={@place.translation()}>
-    <path class="pole" d="M0 0v-92"/>
-    <rect x="-44" y="-120" width="88" height="30" rx="6"/>
-    <text y="-99">{flag_text(ended.run.outcome)}</text>
+    <line class="pole" x2={@sign.x} y2={@sign.y}/>
+    <g transform={@sign.translation()}>
+      <rect x={-44.0 * scale} y={-15.0 * scale} width={88.0 * scale} height={30.0 * scale} rx={6.0 * scale}/>
+      <text y={6.0 * scale} font-size={18.0 * scale}>{flag_text(ended.run.outcome)}</text>
+    </g>
   </g>
 }
 
