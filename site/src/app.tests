@@ -41,6 +41,12 @@ test "the shortcuts wait while the help is open" {
   expect tab.is_visible("The cars never moved")
 }
 
+test "the help explains the survey" {
+  tab = open_tab("/")
+  tab.click("How to play")
+  expect tab.has_text(css(".help"), "Switch on Survey, which costs no stars")
+}
+
 test "the last delivery totals up all the mountains" {
   tab = open_tab("/")
   run_with(tab, 310)

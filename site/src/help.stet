@@ -36,6 +36,17 @@ pub view Help() {
       <p>
         "A delivery earns a star for each goal that it meets, and every mountain has a plan that earns all three."
       </p>
+      <h3>"The survey"</h3>
+      <p>
+        "Switch on Survey, which costs no stars, and every slider and post gets a strip. "
+        "It shows what each setting would do if you changed nothing else: "
+        "a thin line stalls, stripes crash, and a solid green block delivers. "
+        "The ranges that deliver are listed under each slider, and under the picture for the post that you hold or Tab to."
+      </p>
+      <p>
+        "After a stall or a crash, the foreman tries every single change, and names the best. "
+        "With the survey on he gives the setting too, and “Try it” makes that change, which Undo takes back."
+      </p>
       <h3>"Keys"</h3>
       <p>
         "Tab to a post or a graph, and use the arrow keys. Hold Shift for larger steps. "
