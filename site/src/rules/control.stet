@@ -59,6 +59,15 @@ pub fn Control.setting_in(self, plan: Plan) -> Int {
 pub fn Control.set(self, plan: Plan, site: Site, setting: Int) -> Plan {
   claim if plan.fits(site) { result.fits(site) }
 
+  // Within its limits, the control gets just that setting.
+  claim if @is_on(plan, site) and @low(site) <= setting <= @high(site) {
+    if self == :new_trip {
+      result.trips.size == plan.trips.size + 1 and result.trips[plan.trips.size].liters == setting
+    } else {
+      @setting_in(result) == setting
+    }
+  }
+
   var changed = copy plan
   match self {
     :load => changed.apply(:fill(setting), site)
@@ -72,6 +81,19 @@ pub fn Control.set(self, plan: Plan, site: Site, setting: Int) -> Plan {
   }
 
   changed
+}
+
+// Two plans that differ only in this control are the same plan at each of its settings.
+pub proof fn forgets_old_setting(
+  control: Control,
+  one: Plan,
+  other: Plan,
+  site: Site,
+  setting: Int,
+) {
+  require one.trips.size == other.trips.size
+  require control.set(one, site, control.low(site)) == control.set(other, site, control.low(site))
+  claim identical(control.set(one, site, setting), control.set(other, site, setting))
 }
 
 // The limits leave nothing out: a setting beyond one gives the same plan as that limit does.

@@ -39,8 +39,18 @@ fn merit(ending: Ending) -> (Int, Int) {
 // The best of the sweeps' settings, if any beats how the plan itself ran. A tie goes to the earlier
 // sweep.
 pub fn best_of(sweeps: [Sweep], ran: Ending, plan: Plan, site: Site) -> Proposal? {
+  claim every swept in sweeps { is_unbeaten_in(swept, result?.ending else ran) }
+  claim if result is some(it) {
+    beats(it.ending, ran) and it.is_first_among(sweeps, plan, site)
+  }
+
   var best: Proposal? = none
-  for swept in sweeps {
+  for done, swept in sweeps {
+    invariant every it in sweeps[..done] { is_unbeaten_in(it, best?.ending else ran) }
+    invariant if best is some(it) {
+      beats(it.ending, ran) and it.is_first_among(sweeps, plan, site)
+    }
+
     offered = best_setting(swept, plan, site)
     if beats(offered.ending, best?.ending else ran) { best = offered }
   }
@@ -48,11 +58,18 @@ pub fn best_of(sweeps: [Sweep], ran: Ending, plan: Plan, site: Site) -> Proposal
   best
 }
 
-// A tie goes to the setting that's nearest the present one, and then to the lower.
 fn best_setting(swept: Sweep, plan: Plan, site: Site) -> Proposal {
+  claim result.is_pick_of(swept, plan, site) and is_unbeaten_in(swept, result.ending)
+
   (low, present) = (swept.control.low(site), swept.control.setting_in(plan))
   var best = 0
   for i, ending in swept.endings {
+    invariant 0 <= best and (best < i or best == 0)
+    invariant every j in 0..i { not beats(swept.endings[j], swept.endings[best]) }
+    invariant every j in 0..i {
+      beats(swept.endings[best], swept.endings[j]) or wins_tie(low + best, low + j, present)
+    }
+
     is_nearer = (low + i - present).abs() < (low + best - present).abs()
     if beats(ending, swept.endings[best])
         or (is_nearer and not beats(swept.endings[best], ending)) {
@@ -61,4 +78,33 @@ fn best_setting(swept: Sweep, plan: Plan, site: Site) -> Proposal {
   }
 
   Proposal { control: swept.control, setting: low + best, ending: swept.endings[best] }
+}
+
+pub spec fn is_unbeaten_in(swept: Sweep, ending: Ending) -> Bool {
+  every other in swept.endings { not beats(other, ending) }
+}
+
+// It comes from one of the sweeps, and beats every setting of the sweeps before that one.
+pub spec fn Proposal.is_first_among(self, sweeps: [Sweep], plan: Plan, site: Site) -> Bool {
+  any at, swept in sweeps {
+    @is_pick_of(swept, plan, site) and every earlier in sweeps[..at] {
+      every other in earlier.endings { beats(@ending, other) }
+    }
+  }
+}
+
+// It's one of the sweep's settings, and it beats each of the others or wins the tie.
+spec fn Proposal.is_pick_of(self, swept: Sweep, plan: Plan, site: Site) -> Bool {
+  low = @control.low(site)
+  @control == swept.control
+    and swept.endings.get(@setting - low) == @ending
+    and every i, other in swept.endings {
+      beats(@ending, other) or wins_tie(@setting, low + i, @control.setting_in(plan))
+    }
+}
+
+// A tie goes to the setting that's nearest the present one, and then to the lower.
+spec fn wins_tie(setting: Int, other: Int, present: Int) -> Bool {
+  (distance, other_distance) = ((setting - present).abs(), (other - present).abs())
+  distance < other_distance or (distance == other_distance and setting <= other)
 }

@@ -3,7 +3,7 @@ import ./control { Control }
 import ./mountain { Site }
 import ./plan { Plan }
 import ./run { Outcome }
-import ./sweep { Sweep }
+import ./sweep { Ending, Sweep }
 
 // Both ends are included.
 pub data Stretch { from: Int, to: Int, outcome: Outcome }
@@ -36,17 +36,31 @@ pub fn Strip.new(swept: Sweep, site: Site) -> Strip {
     if swept.is_true_of(plan, site) { result.is_true_of(plan, site) }
   }
 
+  Strip { control: swept.control, stretches: gather(swept.endings, swept.control.low(site)) }
+}
+
+// The first ending is that of the setting `low`.
+fn gather(endings: [Ending], low: Int) -> List<Stretch> {
+  claim endings.is_empty() or covers(result, low, low + endings.size - 1)
+  claim every stretch in result { stretch.agrees_with(endings, low) }
+
   var stretches = List<Stretch>()
-  for i, ending in swept.endings {
-    setting = swept.control.low(site) + i
+  for i, ending in endings {
+    invariant if i == 0 { stretches.is_empty() } else { covers(stretches, low, low + i - 1) }
+    invariant every stretch in stretches { stretch.agrees_with(endings, low) }
+
     if stretches.last()?.outcome == ending.outcome {
-      stretches[stretches.size - 1].to = setting
+      stretches[stretches.size - 1].to = low + i
     } else {
-      stretches.push(Stretch { from: setting, to: setting, outcome: ending.outcome })
+      stretches.push(Stretch { from: low + i, to: low + i, outcome: ending.outcome })
     }
   }
 
-  Strip { control: swept.control, stretches }
+  stretches
+}
+
+spec fn Stretch.agrees_with(self, endings: [Ending], low: Int) -> Bool {
+  every setting in @from..=@to { endings.get(setting - low)?.outcome == @outcome }
 }
 
 pub fn Strip.delivering(self) -> List<Stretch> { @stretches.filter(it => it.outcome == :delivered) }

@@ -23,6 +23,11 @@ export fn make(plan: Plan, on: Mountain) -> Survey {
   // No single change beats it. If there's no proposal, none beats the plan's own run.
   claim is_unbeaten(result.proposal?.ending else Ending(plan.run(on.site())), plan, on.site())
 
+  // The foreman never leaves a piano stuck or smashed that one change could have delivered.
+  claim if plan.run(on.site()).outcome != :delivered and can_deliver(plan, on.site()) {
+    result.proposal?.ending.outcome == :delivered
+  }
+
   site = on.site()
   sweeps = control.all_of(plan, site).map(it => Sweep(plan, site, it))
   best = proposal.best_of(sweeps, Ending(plan.run(site)), plan, site)
@@ -50,13 +55,12 @@ spec fn is_unbeaten(best: Ending, plan: Plan, site: Site) -> Bool {
   }
 }
 
-// The foreman never leaves a piano stuck or smashed that one change could have delivered.
-pub proof fn misses_no_delivery(plan: Plan, on: Mountain, tried: Control, setting: Int) {
-  require plan.fits(on.site()) and plan.run(on.site()).outcome != :delivered
-  require tried.is_on(plan, on.site()) and tried.low(on.site()) <= setting <= tried.high(on.site())
-  require tried.set(plan, on.site(), setting).run(on.site()).outcome == :delivered
-  claim make(plan, on).proposal is some(it)
-    and it.applied_to(plan, on.site()).run(on.site()).outcome == :delivered
+spec fn can_deliver(plan: Plan, site: Site) -> Bool {
+  any it in control.all_of(plan, site) {
+    any setting in it.low(site)..=it.high(site) {
+      sweep.ending_at(plan, site, it, setting).outcome == :delivered
+    }
+  }
 }
 
 pub fn Survey.is_of(self, plan: Plan, on: Mountain) -> Bool { @on == on and @plan == plan }
@@ -72,6 +76,13 @@ pub fn Survey.strip(self, wanted: Control, plan: Plan, on: Mountain) -> Strip? {
 
   site = on.site()
   low = wanted.low(site)
-  if on != @on or wanted.set(plan, site, low) != wanted.set(@plan, site, low) { return none }
+  if on != @on or plan.trips.size != @plan.trips.size { return none }
+  if wanted.set(plan, site, low) != wanted.set(@plan, site, low) { return none }
+  prove every setting in low..=wanted.high(site) {
+    identical(wanted.set(plan, site, setting), wanted.set(@plan, site, setting))
+  } by {
+    control.forgets_old_setting(wanted, plan, @plan, site, setting)
+  }
+
   @strips.first_where(it => it.control == wanted)
 }

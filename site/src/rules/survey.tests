@@ -47,3 +47,9 @@ test "after a change only that control's strip is left, and none on another moun
 
 expect stretches("gorge_54_98_138_180_226_272_319_900", :load)
   == [(0, 826, :stalled), (827, 1500, :crashed)]
+
+test "the strip for a new trip isn't given once there's no room for one" {
+  (_, before) = linked("meadow_37_75_113_150_188_225_262_400")
+  (_, after) = linked("meadow_37_75_113_150_188_225_262_400_50_0")
+  expect make(before, :meadow).strip(:new_trip, after, :meadow) is none
+}

@@ -23,7 +23,9 @@ pub view Splash(from: Spot, liters: Int, label: Spot, type_size: Int) {
         style.animation-delay="{i * 22}ms"
       />
     }
-    <text x={label.x - from.x} y={label.y - from.y + 0.35 * F64(type_size)} font-size={type_size}>"−{liters} L"</text>
+    <text x={label.x - from.x} y={label.y - from.y + 0.35 * F64(type_size)} font-size={type_size}>
+      "−{liters} L"
+    </text>
   </g>
 }
 
@@ -40,7 +42,13 @@ pub view EndFlag(ended: Attempt, middle: Spot, scale: F64) {
   <g class="end-flag {ended.run.outcome.name}" transform={@place.translation()}>
     <line class="pole" x2={@sign.x} y2={@sign.y}/>
     <g transform={@sign.translation()}>
-      <rect x={-44.0 * scale} y={-15.0 * scale} width={88.0 * scale} height={30.0 * scale} rx={6.0 * scale}/>
+      <rect
+        x={-44.0 * scale}
+        y={-15.0 * scale}
+        width={88.0 * scale}
+        height={30.0 * scale}
+        rx={6.0 * scale}
+      />
       <text y={6.0 * scale} font-size={18.0 * scale}>{flag_text(ended.run.outcome)}</text>
     </g>
   </g>
