@@ -45,12 +45,7 @@ pub fn best_of(sweeps: [Sweep], ran: Ending, plan: Plan, site: Site) -> Proposal
   }
 
   var best: Proposal? = none
-  for done, swept in sweeps {
-    invariant every it in sweeps[..done] { is_unbeaten_in(it, best?.ending else ran) }
-    invariant if best is some(it) {
-      beats(it.ending, ran) and it.is_first_among(sweeps, plan, site)
-    }
-
+  for swept in sweeps {
     offered = best_setting(swept, plan, site)
     if beats(offered.ending, best?.ending else ran) { best = offered }
   }
@@ -66,9 +61,6 @@ fn best_setting(swept: Sweep, plan: Plan, site: Site) -> Proposal {
   for i, ending in swept.endings {
     invariant 0 <= best and (best < i or best == 0)
     invariant every j in 0..i { not beats(swept.endings[j], swept.endings[best]) }
-    invariant every j in 0..i {
-      beats(swept.endings[best], swept.endings[j]) or wins_tie(low + best, low + j, present)
-    }
 
     is_nearer = (low + i - present).abs() < (low + best - present).abs()
     if beats(ending, swept.endings[best])

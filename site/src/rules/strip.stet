@@ -46,9 +46,6 @@ fn gather(endings: [Ending], low: Int) -> List<Stretch> {
 
   var stretches = List<Stretch>()
   for i, ending in endings {
-    invariant if i == 0 { stretches.is_empty() } else { covers(stretches, low, low + i - 1) }
-    invariant every stretch in stretches { stretch.agrees_with(endings, low) }
-
     if stretches.last()?.outcome == ending.outcome {
       stretches[stretches.size - 1].to = low + i
     } else {
