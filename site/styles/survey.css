@@ -5,7 +5,7 @@
 .legend .stretch { width: 1.4rem; }
 
 /* A stall is a thin line, a crash is striped, and a delivery is a tall, solid block. */
-i.stretch { display: block; background: var(--tone); }
+i.stretch { display: block; background: var(--tone); forced-color-adjust: none; }
 i.stretch.stalled { height: 2px; }
 i.stretch.crashed { height: 7px; background: repeating-linear-gradient(90deg, var(--tone) 0 2px, transparent 2px 4px); }
 i.stretch.delivered { z-index: 1; height: 13px; }
