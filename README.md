@@ -33,6 +33,8 @@ The survey is off at first, and costs no stars. While it's on, the load, each tr
 - A tie goes to the earlier control: the load, each trip's liters and then its place, the new trip, and then the posts. Within a control it goes to the setting nearest the present one, which for a new trip is 0 L, and then to the lower.
 - With the survey off, he gives only the control, the direction and the outcome. With it on, he adds the setting and the speed or distance, and offers "Try it". That's an ordinary change, which one Undo takes back.
 - A proposal shows only while the plan on show is the one that ran.
+- A narrow delivering range is drawn a few pixels wide, so that it can be seen, and its words give it exactly. A post's ranges are listed under the picture.
+- Tabs share the switch. The survey's code is fetched when it's first needed, and if it can't be, the page says that it's waiting for the network, and tries again.
 
 ## Where the brief was silent
 
@@ -70,6 +72,8 @@ These hold for every track, load and set of trips. They're about the rules, whic
 - A delivery that reaches the record is kept with its own plan and stars, unless one with more stars is there. It can then be read back, with the same plan and stars and without a panic. Nothing else in the record changes, so no run takes away a delivery or a star. Storing the record in the browser, and adding it up for the tally, are only tested.
 - Showing a friend's railway leaves your own plan as it was, until you change theirs. That a link is opened this way, that your own plan is the one saved, and what Undo brings back, are only tested.
 - A mountain's first plan is within its limits, and moving a post, filling the tank or changing a trip keeps a plan within them. That each makes the change that was asked for is only tested.
+- **A strip says just what a run would do at each setting,** from one limit to the other, with no setting left out and no range cut in two. Every control has one. A strip that's looked up for a plan is true of that plan, whichever was surveyed. Asking about the plan on show, drawing the strips and wording their ranges are only tested.
+- **A proposal is within the mountain's limits, ends just as its figures say, and beats the run.** No change that the foreman tries beats it, so it delivers whenever one of those would, and he has none only if nothing beats the run. A tie goes to the earlier control in his list, then to the nearer setting, and then to the lower. The order of that list, where a new trip stands, that a change leaves the other controls alone, and his words, are only tested.
 - A key with Alt, Ctrl or Meta is never read as a move. That posts and graphs go by that reading, and that the browser still gets the key, are only tested.
 
 ## What's checked as the page runs
@@ -84,15 +88,17 @@ These hold for every track, load and set of trips. They're about the rules, whic
 - Costs. Every mountain begins unsolved and has a three-star plan, and every hint delivers its piano.
 - What the page shows: the gauges, verdicts, graphs, cars, rope, splashes, stars, tally and logbook are read back and compared with figures that were worked out separately.
 - After every event in the page's tests, the plan fits its mountain, each mountain's own plan is the one that's saved, the cars aren't on another plan's run, and the verdict isn't another mountain's.
-- That the foreman's advice on water helps after a stall, and that a splash's label hides no handle, no other label and not the marked speed.
+- That surveying changes no plan, Undo, logbook, best or star, that the survey follows the plan on show, and what "Try it" does. The strips and proposals are also compared with a plain model that makes each change and runs it.
+- That strips line up with their sliders and guides, and that the trips' numbers on the graphs are apart.
+- That a splash's label and the sign at the end of a run hide no handle and no other label, and have 10-pixel type in any window from 280 pixels wide. That a label doesn't hide the marked speed.
 - That the trips' drops are apart and in the picture, that their stems lead to their trips, and that each can be picked up, on crowded plans at a desk's width and a phone's. That neither the verdict nor the gauges hide one.
 - That the keys show what holding a post shows, and for how long.
 - Dragging, touch, keys, interrupted gestures and runs, Undo, links, forged, damaged or full storage, two tabs at once, and a phone's width.
 
-The tunes' notes are tested, but nothing checks the sound that comes out.
+The survey's speed was measured by hand: the largest takes under half a second on a desktop, and the page goes on drawing meanwhile. So was waiting for the network. The tunes' notes are tested, but nothing checks the sound that comes out.
 
 ## The code
 
-In site/src, rules/ has the railway and its claims, with no vars or views. Start with rig.stet and run.stet. state/ has what changes as you play. scene/, panel/ and graphs/ draw it, and sound/ plays it. The styles are in site/styles.
+In site/src, rules/ has the railway and its claims, with no vars or views. Start with rig.stet and run.stet. survey.stet runs as Wasm, in a worker. state/ has what changes as you play. scene/, panel/ and graphs/ draw it, and sound/ plays it. The styles are in site/styles.
 
 The page uses Stet's look, tabs, dialog, toasts, tooltips, shortcuts and icons, with extra/undo and extra/data_table. It leaves out extra/zoomable, because a drag on the picture moves a post, and both cars have to stay in view. Stet has no part for charts here, so the graphs are drawn by hand.
