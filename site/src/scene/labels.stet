@@ -124,22 +124,32 @@ fn strips(site: Site, layout: Layout) -> List<Area> {
 }
 
 // A label goes below the rails if it can. In the valley, the drops may have left no room there.
+// Larger labels may have to go farther, but only as far as they must.
 fn room_near(badge: Spot, taken: [Area], layout: Layout) -> Area? {
-  room_in_rows(-1, 8, badge, taken, layout) else room_in_rows(-12, -2, badge, taken, layout)
+  for share in [0.5, 0.75, 1.0] {
+    within = reach * max(1.0, layout.label_scale() * share)
+    for (top, bottom) in [(-1, 8), (-12, -2)] {
+      spots = spots_in_rows(top, bottom, badge, layout)
+        .filter(it => it.middle.distance_to(badge) < within)
+
+      // The rails rise to the right, so that side has more room.
+      if nearest_free(spots, badge.plus(50.0, 0.0), taken) is some(found) { return found }
+    }
+  }
+
+  none
 }
 
-fn room_in_rows(top: Int, bottom: Int, badge: Spot, taken: [Area], layout: Layout) -> Area? {
+fn spots_in_rows(top: Int, bottom: Int, badge: Spot, layout: Layout) -> List<Area> {
   scale = layout.label_scale()
   var spots = List<Area>()
   for column in -8..=8 {
     for row in top..=bottom {
-      middle = badge.plus(F64(column) * 22.0 * scale, F64(row) * 13.0 * scale)
-      if middle.distance_to(badge) < reach * scale { spots.push(layout.label_at(middle)) }
+      spots.push(layout.label_at(badge.plus(F64(column) * 22.0 * scale, F64(row) * 13.0 * scale)))
     }
   }
 
-  // The rails rise to the right, so that side has more room.
-  nearest_free(spots, badge.plus(50.0, 0.0), taken)
+  spots
 }
 
 fn nearest_free(spots: [Area], wanted: Spot, taken: [Area]) -> Area? {

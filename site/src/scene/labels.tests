@@ -76,3 +76,11 @@ test "at any size, with strips or without, the labels and the sign find room and
     expect sign.is_in_picture() and not (handles + signs[..i]).any(it => it.overlaps(sign))
   }
 }
+
+test "on a phone, the labels of three trips in the valley stay near them" {
+  (on, plan) = helpers.linked("staircase_66_96_191_223_274_327_355_1800_97_318_98_654_99_342")
+  (track, layout) = (plan.track(on.site()), Layout { type_size: type_size(340), has_strips: true })
+  for middle in place(rig.splashes(1800, plan.trips, 500), plan, on.site(), track, layout) {
+    expect middle.distance_to(drawing.spot(track.points[10])) < 300.0
+  }
+}
