@@ -31,8 +31,11 @@ The survey is off at first, and costs no stars. While it's on, the load, each tr
 - The foreman tries every setting of every control, and a new trip of every size where "Add a trip" would put it, if the mountain allows one. If nothing beats the run, he says so.
 - A delivery beats a crash, which beats a stall. Deliveries are all equal. The slower crash wins, by its speed as shown, and the stall with more steps.
 - A tie goes to the earlier control: the load, each trip's liters and then its place, the new trip, and then the posts. Within a control it goes to the setting nearest the present one, which for a new trip is 0 L, and then to the lower.
+- If the change that he's picked is of liters and delivers, he goes on to the next multiple of 10 L: up if he's asking for more or for a new trip, and down if for less. A multiple of 10 stays. His speed and "Try it" go with the figure that he gives. Heights, places, the strips, and proposals that still stall or crash aren't rounded.
+- Where that multiple of 10 wouldn't deliver, he keeps the exact liters, since a proposal has to deliver whenever it can.
 - With the survey off, he gives only the control, the direction and the outcome. With it on, he adds the setting and the speed or distance, and offers "Try it". That's an ordinary change, which one Undo takes back.
 - A proposal shows only while the plan on show is the one that ran.
+- While a proposal names a post, that post is marked in the picture with its number, whether the survey is on or off. The mark differs by more than color, can be read on a phone, and hides no handle.
 - A narrow delivering range is drawn a few pixels wide, so that it can be seen, and its words give it exactly. A post's ranges are listed under the picture.
 - Tabs share the switch. The survey's code is fetched when it's first needed, and if it can't be, the page says that it's waiting for the network, and tries again.
 
