@@ -41,10 +41,11 @@ test "the shortcuts wait while the help is open" {
   expect tab.is_visible("The cars never moved")
 }
 
-test "the help explains the survey" {
+test "the help explains the survey and the round figures" {
   tab = open_tab("/")
   tab.click("How to play")
   expect tab.has_text(css(".help"), "Switch on Survey, which costs no stars")
+  expect tab.has_text(css(".help"), "rounds liters that deliver to the next multiple of 10 L")
 }
 
 test "the last delivery totals up all the mountains" {

@@ -45,7 +45,9 @@ pub view Help() {
       </p>
       <p>
         "After a stall or a crash, the foreman tries every single change, and names the best. "
-        "With the survey on he gives the setting too, and “Try it” makes that change, which Undo takes back."
+        "With the survey on he gives the setting too, and “Try it” makes that change, which Undo takes back. "
+        "He rounds liters that deliver to the next multiple of 10 L, for a little to spare, unless that figure wouldn't deliver. "
+        "You can still set any whole number yourself."
       </p>
       <h3>"Keys"</h3>
       <p>

@@ -28,6 +28,8 @@ pub spec fn Control.is_on(self, plan: Plan, site: Site) -> Bool {
   }
 }
 
+pub fn Control.is_in_liters(self) -> Bool { self is :load | :trip_liters(_) | :new_trip }
+
 pub fn Control.low(self, site: Site) -> Int {
   match self {
     :load | :trip_liters(_) | :new_trip => 0

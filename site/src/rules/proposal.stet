@@ -4,10 +4,51 @@ import ./mountain { Site }
 import ./plan { Plan }
 import ./sweep { Ending, Sweep }
 
+const round_liters = 10
+
 pub data Proposal { control: Control, setting: Int, ending: Ending }
 
 pub fn Proposal.applied_to(self, plan: Plan, site: Site) -> Plan {
   @control.set(plan, site, @setting)
+}
+
+// Liters that deliver go on to the next round figure, to leave a little to spare. A narrow range
+// may end before that, and then they stay as they are.
+pub fn Proposal.rounded(self, plan: Plan, site: Site) -> Proposal {
+  proved require @control.is_on(plan, site)
+  claim result.is_rounding_of(self, plan, site)
+
+  // A round figure never costs the delivery, or has him ask for more where he asked for less.
+  spec present = @control.setting_in(plan)
+  claim result.control == @control and result.ending.outcome == @ending.outcome
+  claim (result.setting > present) == (@setting > present)
+
+  if not @control.is_in_liters() or @ending.outcome != :delivered { return self }
+  is_more = @setting > @control.setting_in(plan)
+  setting = round_liters
+    * (if is_more { @setting.ceil_div(round_liters) } else { @setting.floor_div(round_liters) })
+  if setting == @setting or setting > @control.high(site) { return self }
+  ending = Ending(@control.set(plan, site, setting).run(site))
+  if ending.outcome == :delivered { Proposal { control: @control, setting, ending } } else { self }
+}
+
+// It has the next multiple of 10 L, if that's within the limits and both figures deliver. Otherwise
+// it's the exact proposal.
+pub spec fn Proposal.is_rounding_of(self, exact: Proposal, plan: Plan, site: Site) -> Bool {
+  (control, spare) = (exact.control, exact.setting.floor_mod(10))
+  is_more = exact.setting > control.setting_in(plan)
+  next = exact.setting - spare + (if is_more { 10 } else { 0 })
+  if control is :load | :trip_liters(_) | :new_trip
+      and exact.ending.outcome == :delivered
+      and spare != 0
+      and next <= site.tank
+      and sweep.ending_at(plan, site, control, next).outcome == :delivered {
+    @control == control
+      and @setting == next
+      and @ending == sweep.ending_at(plan, site, control, next)
+  } else {
+    self == exact
+  }
 }
 
 pub fn beats(one: Ending, other: Ending) -> Bool {

@@ -28,10 +28,14 @@ export fn make(plan: Plan, on: Mountain) -> Survey {
     result.proposal?.ending.outcome == :delivered
   }
 
+  // He gives liters that deliver as a round figure, unless the next one wouldn't deliver.
+  claim if result.proposal is some(it) { it.is_rounding_of(it, plan, on.site()) }
+
   site = on.site()
   sweeps = control.all_of(plan, site).map(it => Sweep(plan, site, it))
   best = proposal.best_of(sweeps, Ending(plan.run(site)), plan, site)
-  Survey { on, plan, strips: sweeps.map(it => Strip(it, site)), proposal: best }
+  offered = best.map(it => it.rounded(plan, site))
+  Survey { on, plan, strips: sweeps.map(it => Strip(it, site)), proposal: offered }
 }
 
 spec fn Survey.has_true_strips(self) -> Bool {
