@@ -45,6 +45,7 @@ pub view Help() {
       </p>
       <p>
         "After a stall or a crash, the foreman tries every single change, and names the best. "
+        "If that's a post, it's marked in the picture with its number. "
         "With the survey on he gives the setting too, and “Try it” makes that change, which Undo takes back. "
         "He rounds liters that deliver to the next multiple of 10 L, for a little to spare, unless that figure wouldn't deliver. "
         "You can still set any whole number yourself."

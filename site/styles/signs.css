@@ -7,8 +7,13 @@
 .end-flag rect { fill: var(--flag); stroke: #fff; stroke-width: 2; }
 .end-flag text { fill: #fff; }
 
+.post-mark .edge { stroke: #22201f; stroke-width: 7; }
+.post-mark .tie { stroke: #ffd23f; stroke-width: 3; }
+.post-mark rect, .post.named .knob { fill: #ffd23f; stroke: #22201f; stroke-width: 3; }
+.post-mark text { fill: #22201f; }
+
 .ghosts { opacity: 0.55; }
-.car, .splash, .note, .loose-key { pointer-events: none; }
+.car, .splash, .post-mark, .note, .loose-key { pointer-events: none; }
 .splash text { fill: #fff; stroke: #166fb0; stroke-width: 0.3em; stroke-linejoin: round; paint-order: stroke; }
 
 /* These only show while they're moving. */

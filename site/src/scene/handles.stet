@@ -81,6 +81,7 @@ pub view PostHandle(index: PostIndex) {
   <g
     class="handle post"
     class.held={workshop.grip?.handle == :post(index)}
+    class.named={surveyor.named_post == index}
     transform={drawing.post_top(index, @height).translation()}
     tabindex="0"
     role="slider"

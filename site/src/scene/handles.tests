@@ -5,6 +5,8 @@ import ../rules/helpers as plans
 import ../rules/mountain { Mountain }
 import ../rules/plan { Plan }
 import ../rules/plan_code
+import ./labels
+import ../rules/attempt { Attempt }
 
 with test_tabs
 
@@ -241,6 +243,75 @@ test "nor can a verdict with a long proposal and its button" {
   wait(3s)
   expect tab.is_visible("Try it")
   expect_no_hidden_drop(tab)
+}
+
+test "the mark leads to the post that's named, can be read on a phone, and hides no handle" {
+  set_time_limit(120s)
+  (code, number, top) = each(
+    ("knuckle_32_130_168_186_234_286_335_420", "6", Spot { x: 765.0, y: 274.0 }),
+    ("gorge_38_80_130_140_230_260_300_440_85_0_88_0", "1", Spot { x: 215.0, y: 522.0 }),
+  )
+  tab = open_tab("/?plan={code}")
+  if each(false, true) { tab.click(css("#survey")) }
+  run_to_end(tab)
+  wait(3s)
+  expect tab.texts(css(".post-mark text")) == [number]
+  expect tab.attribute(css(".post.named"), "aria-label") == "Post {number}"
+  for width in [1280, 390, 280] {
+    tab.resize(width, 800)
+    size = tab.attribute(css(".post-mark text"), "font-size")?.to_float() else 0.0
+    expect size * tab.bounding_box(css(".scene")).width / 1200.0 >= 10.0
+
+    mark = drawn(tab, ".post-mark rect")[0]
+    middle = Spot { x: mark.x + mark.width / 2.0, y: mark.y + mark.height / 2.0 }
+    expect joins(drawn(tab, ".post-mark .tie")[0], middle, top)
+    others = drawn(tab, ".knob, .backing, .end-flag rect, .named text, .caption, .gauges")
+    expect not others.any(it => it.overlaps(mark))
+  }
+}
+
+test "neither the verdict nor the gauges hide a post's mark" {
+  set_time_limit(120s)
+
+  // This verdict has a long proposal and its button.
+  tab = surveyed("/?plan=knuckle_32_130_168_186_234_286_335_420")
+  run_to_end(tab)
+  wait(3s)
+  expect tab.is_visible("Try it")
+  for width in [705, 816, 993, 1148] {
+    tab.resize(width, 800)
+    covers = drawn(tab, ".caption, .gauges")
+    for box in farthest_marks(width) { expect not covers.any(it => it.overlaps(box)) }
+  }
+}
+
+// The box of each post's mark, on each mountain's lowest track and its highest, where it has to
+// give way to the strips and to trips under that post.
+fn farthest_marks(window_width: Int) -> List<BoundingBox> {
+  // Here the labels push Post 6's mark down as far as the gauges.
+  var boxes: List<BoundingBox> = [
+    mark_box(:lake, plans.crowded_plan(:lake, 593, 34), 5, window_width),
+  ]
+  for on in Mountain.all {
+    for height in [-999, 999] {
+      for marked in 0..post_count {
+        var plan = plans.crowded_plan(on, u32(marked), 87 - 12 * marked)
+        for post in 0..post_count { plan.apply(:move_post(post, height), on.site()) }
+        boxes.push(mark_box(on, plan, marked, window_width))
+      }
+    }
+  }
+
+  boxes
+}
+
+fn mark_box(on: Mountain, plan: Plan, post: PostIndex, window_width: Int) -> BoundingBox {
+  layout = labels.Layout { type_size: labels.type_size(window_width), has_strips: true }
+  (ended, size) = (Attempt(plan, on), layout.mark_size())
+  splashes = rig.splashes(on.site().tank, plan.trips, 500)
+  taken = labels.place(splashes, plan, on.site(), ended.track, layout)
+  middle = labels.place_mark(post, ended, taken, layout)
+  BoundingBox { x: middle.x - size / 2.0, y: middle.y - size / 2.0, width: size, height: size }
 }
 
 fn expect_no_hidden_drop(tab: BrowserTab) {

@@ -1,9 +1,9 @@
-// Finds room for each splash's label and the sign at the end of a run, where they hide no handle,
-// no other label and not the marked speed.
+// Finds room for each splash's label, the sign at the end of a run and the mark on a post, where
+// they hide no handle, no other label and not the marked speed.
 import ../rules/attempt { Attempt }
 import ../rules/mountain { Site }
-import ../rules/plan { Plan }
-import ../rules/rig { Splash }
+import ../rules/plan { Plan, PostIndex }
+import ../rules/rig { Rig, Splash }
 import ../rules/track { Track }
 import ./drawing { Spot }
 import ./drops
@@ -28,6 +28,9 @@ fn Area.is_in_picture(self) -> Bool {
     and @height / 2.0 <= @middle.y <= drawing.height - @height / 2.0
 }
 
+// The most that the gauges cover, in a window where layout.css lays them over the picture.
+const gauges = Area { middle: Spot { x: 985.0, y: 562.0 }, width: 430.0, height: 156.0 }
+
 // What the signs have to allow for. The size of their type is in the picture's units.
 pub data Layout { type_size: Int = desk_type, has_strips: Bool = false }
 
@@ -40,6 +43,13 @@ pub fn type_size(window_width: Int) -> Int {
 fn Layout.label_scale(self) -> F64 { F64(@type_size) / F64(desk_type) }
 
 pub fn Layout.flag_scale(self) -> F64 { max(1.0, F64(@type_size) / 18.0) }
+
+// The side of the square that a post's number is written in.
+pub fn Layout.mark_size(self) -> F64 { 1.6 * F64(@type_size) }
+
+fn Layout.flag_at(self, middle: Spot) -> Area {
+  Area { middle, width: 90.0 * @flag_scale(), height: 32.0 * @flag_scale() }
+}
 
 fn Layout.label_at(self, middle: Spot) -> Area {
   Area { middle, width: 82.0 * @label_scale(), height: 24.0 * @label_scale() }
@@ -74,27 +84,60 @@ pub fn place_flag(
   track: Track,
   layout: Layout,
 ) -> Spot {
-  (site, rig) = (ended.on.site(), ended.run.last().rig)
-  cars = [rig.piano_at, rig.tank_at].map(step => {
-    Area {
-      middle: drawing.spot(ended.track.points[step]).plus(0.0, -35.0),
-      width: 56.0,
-      height: 70.0,
-    }
-  })
-
+  (site, cars) = (ended.on.site(), cars_at(ended.run.last().rig, ended.track))
   taken =
     figures(plan, site, track) + strips(site, layout) + labels.map(it => layout.label_at(it)) + cars
-  (width, height) = (90.0 * layout.flag_scale(), 32.0 * layout.flag_scale())
-  wanted = cars[0].middle.plus(0.0, -54.0 - height / 2.0)
+  wanted = cars[0].middle.plus(0.0, -54.0 - layout.flag_at(cars[0].middle).height / 2.0)
   var spots = List<Area>()
   for column in -12..=12 {
     for row in -36..=3 {
-      spots.push(Area { middle: wanted.plus(F64(column) * 22.0, F64(row) * 13.0), width, height })
+      spots.push(layout.flag_at(wanted.plus(F64(column) * 22.0, F64(row) * 13.0)))
     }
   }
 
   (nearest_free(spots, wanted, taken) else panic("there's always room in the sky")).middle
+}
+
+// The middle of the mark on a post of the plan that ran. It gives way to the labels and the sign,
+// so none of them moves when it comes.
+pub fn place_mark(post: PostIndex, ended: Attempt, labels: [Spot], layout: Layout) -> Spot {
+  (site, plan, track) = (ended.on.site(), ended.plan, ended.track)
+  top = drawing.post_top(post, plan.heights[post])
+  flag = layout.flag_at(place_flag(ended, labels, plan, track, layout))
+
+  // After a change and an Undo, the proposal is back, and so are the cars at their stations.
+  cars = cars_at(ended.run.last().rig, track) + cars_at(ended.run.frames[0].rig, track)
+
+  // The post's height is written here while it's pointed at, at a desk or on a phone.
+  height_label = Area { middle: top.plus(0.0, -115.0), width: 100.0, height: 92.0 }
+  taken = figures(plan, site, track)
+    + strips(site, layout)
+    + labels.map(it => layout.label_at(it))
+    + cars
+    + [flag, height_label, gauges]
+
+  // It goes under its post if it can, where the verdict never reaches.
+  size = layout.mark_size() + 4.0
+  for (columns, first_row, last_row) in [(4, 3, 17), (30, -30, 17)] {
+    var spots = List<Area>()
+    for column in -columns..=columns {
+      for row in first_row..=last_row {
+        middle = top.plus(F64(column) * 11.0, F64(row) * 13.0)
+        spots.push(Area { middle, width: size, height: size })
+      }
+    }
+
+    if nearest_free(spots, top, taken) is some(found) { return found.middle }
+  }
+
+  panic("there's always room in the sky")
+}
+
+// The piano's car, and then the tank's.
+fn cars_at(rig: Rig, track: Track) -> List<Area> {
+  [rig.piano_at, rig.tank_at].map(step => {
+    Area { middle: drawing.spot(track.points[step]).plus(0.0, -35.0), width: 56.0, height: 70.0 }
+  })
 }
 
 // These are their sizes on a phone, where scene.css draws them largest.

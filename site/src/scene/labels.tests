@@ -45,6 +45,16 @@ test "in any window, the type is at least 10 pixels high" (width: WindowWidth) {
   expect type_size(width) * (width - 32) >= 10 * 1200 and type_size(1280) == 17
 }
 
+fn handles_of(plan: Plan, track: Track) -> List<Area> {
+  drops.place(track, plan.trips)
+      .map(it => Area { middle: it.plus(0.0, -6.0), width: 44.0, height: 60.0 })
+    + List.filled_by(7, i => Area {
+      middle: drawing.post_top(i, plan.heights[i]),
+      width: 41.0,
+      height: 41.0,
+    })
+}
+
 test "at any size, with strips or without, the labels and the sign find room and hide nothing" (
   on: Mountain,
   seed: u32,
@@ -64,17 +74,33 @@ test "at any size, with strips or without, the labels and the sign find room and
   size = F64(layout.type_size)
   signs = middles.map(middle => Area { middle, width: 4.8 * size, height: 1.4 * size })
     + [Area { middle: flag, width: 4.9 * size, height: 1.7 * size }]
-  handles = drops.place(track, plan.trips)
-      .map(it => Area { middle: it.plus(0.0, -6.0), width: 44.0, height: 60.0 })
-    + List.filled_by(7, i => Area {
-      middle: drawing.post_top(i, plan.heights[i]),
-      width: 41.0,
-      height: 41.0,
-    })
-
+  handles = handles_of(plan, track)
   for i, sign in signs {
     expect sign.is_in_picture() and not (handles + signs[..i]).any(it => it.overlaps(sign))
   }
+}
+
+test "at any size, a post's mark finds room near it, and hides no handle, label or sign" (
+  on: Mountain,
+  seed: u32,
+  post: PostIndex,
+  width: WindowWidth,
+  has_strips: Bool,
+) {
+  set_time_limit(120s)
+  (site, layout) = (on.site(), Layout { type_size: type_size(width), has_strips })
+
+  // The trips crowd round that very post.
+  ended = Attempt(crowded_plan(on, seed, 87 - 12 * post), on)
+  (plan, track) = (ended.plan, ended.track)
+  middles = place(rig.splashes(site.tank, plan.trips, 500), plan, site, track, layout)
+  (size, side) = (F64(layout.type_size), layout.mark_size() + 3.0)
+  mark = Area { middle: place_mark(post, ended, middles, layout), width: side, height: side }
+  flag = place_flag(ended, middles, plan, track, layout)
+  signs = middles.map(middle => Area { middle, width: 4.8 * size, height: 1.4 * size })
+    + [Area { middle: flag, width: 4.9 * size, height: 1.7 * size }]
+  expect mark.is_in_picture() and not (handles_of(plan, track) + signs).any(it => it.overlaps(mark))
+  expect mark.middle.distance_to(drawing.post_top(post, plan.heights[post])) < 300.0
 }
 
 test "on a phone, the labels of three trips in the valley stay near them" {

@@ -69,6 +69,14 @@ pub view Scene() {
         is_struck={@rig.piano_at >= trip.step()}
       />
     }
+    if surveyor.named_post is some(index) and playback.finished is some(ended) {
+      <signs.PostMark
+        index={index}
+        height={ended.plan.heights[index]}
+        middle={labels.place_mark(index, ended, @label_middles, @layout)}
+        size={@layout.mark_size()}
+      />
+    }
     for index in 0..post_count { <handles.PostHandle index={index}/> }
     if probe.step is some(step) { <g class="ghosts"><Cars rig={workshop.journey[step]}/></g> }
     <g class="cars"><Cars rig={@rig}/></g>

@@ -1,6 +1,8 @@
-// What the picture says about a run: the marked speed, the splashes and where it ended.
+// What the picture says about a run: the marked speed, the splashes, where it ended, and which post
+// the foreman would move.
 import ../rules/attempt { Attempt }
 import ../rules/mountain { Site }
+import ../rules/plan { PostIndex }
 import ../rules/run { Outcome }
 import ./drawing { Spot }
 
@@ -51,6 +53,19 @@ pub view EndFlag(ended: Attempt, middle: Spot, scale: F64) {
       />
       <text y={6.0 * scale} font-size={18.0 * scale}>{flag_text(ended.run.outcome)}</text>
     </g>
+  </g>
+}
+
+// A post's number, on a line that leads to its top. The post's own label says as much to a screen
+// reader.
+pub view PostMark(index: PostIndex, height: Int, middle: Spot, size: F64) {
+  live top = drawing.post_top(index, height).plus(-middle.x, -middle.y)
+
+  <g class="post-mark" transform={middle.translation()} aria-hidden="true">
+    <line class="edge" x2={@top.x} y2={@top.y}/>
+    <line class="tie" x2={@top.x} y2={@top.y}/>
+    <rect x={-size / 2.0} y={-size / 2.0} width={size} height={size} rx={size / 8.0}/>
+    <text y={0.28 * size} font-size={0.8 * size}>"{index + 1}"</text>
   </g>
 }
 

@@ -30,6 +30,15 @@ pub live needs_remedy = playback.finished is some(ended)
   and ended.run.outcome != :delivered
   and ended.plan == workshop.draft
 
+// The post that the proposal on show names. No proposal shows while the cars are moving.
+pub live named_post: PostIndex? = if @needs_remedy
+    and not playback.is_playing
+    and @current?.proposal?.control is some(:post(named)) {
+  named
+} else {
+  none
+}
+
 var focused_post: PostIndex? = none
 
 // The post whose ranges are given in words.

@@ -8,6 +8,8 @@ with test_tabs
 
 fn remedy(tab: BrowserTab) -> List<Text> { tab.texts(css(".remedy p")) }
 
+fn marks(tab: BrowserTab) -> List<Text> { tab.texts(css(".post-mark")) }
+
 // Runs the plan on show, and gives the foreman his three seconds.
 fn run_and_ask(tab: BrowserTab) -> List<Text> {
   run_to_end(tab)
@@ -120,10 +122,37 @@ test "three proposals in a row get the piano up Granite Knuckle" {
     ("Hit the buffers at 8.27 m/s", "Add a trip of 480 L after 51.9 m. That delivers at 2.29 m/s."),
   ] {
     expect run_and_ask(tab) == [headline, proposed]
+    expect marks(tab).join("") == if proposed.contains("Post") { "6" } else { "" }
     tab.click("Try it")
+    expect marks(tab) == []
   }
 
   expect run_and_ask(tab) == ["Delivered at 2.29 m/s"] and stars_on_record(tab) == 0
+}
+
+test "a post's mark comes and goes with the proposal, even with the survey off" {
+  set_time_limit(120s)
+  tab = open_tab("/")
+  open_mountain(tab, "Granite Knuckle")
+  run_to_end(tab)
+  expect remedy(tab) == ["The foreman is thinking…"] and marks(tab) == []
+  wait(3s)
+  expect remedy(tab) == ["Lower Post 6. That helps, but still stalls."] and marks(tab) == ["6"]
+  tab.click("One liter more")
+  expect marks(tab) == [] and tab.count(css(".post.named")) == 0
+  tab.click("Undo")
+  expect marks(tab) == ["6"] and tab.count(css(".post.named")) == 1
+  tab.click("Release the brake")
+  expect remedy(tab) == [] and marks(tab) == []
+  tab.click("Skip to the end")
+  expect marks(tab) == ["6"]
+  open_mountain(tab, "Mirror Lake")
+  expect marks(tab) == []
+}
+
+test "a survey marks no post of a plan that hasn't been run" {
+  tab = surveyed("/?plan=knuckle_32_130_168_186_234_286_335_420")
+  expect tab.count(css(".post-strip")) == 7 and marks(tab) == []
 }
 
 test "cars that never move may have no remedy, or pulls that are too evenly matched" {
