@@ -35,7 +35,7 @@ The survey is off at first, and costs no stars. While it's on, the load, each tr
 - Where that multiple of 10 wouldn't deliver, he keeps the exact liters, since a proposal has to deliver whenever it can.
 - With the survey off, he gives only the control, the direction and the outcome. With it on, he adds the setting and the speed or distance, and offers "Try it". That's an ordinary change, which one Undo takes back.
 - A proposal shows only while the plan on show is the one that ran.
-- While a proposal names a post, that post is marked in the picture with its number, whether the survey is on or off. The mark differs by more than color, can be read on a phone, and hides no handle.
+- While a proposal names a post, that post is marked in the picture with its number, whether the survey is on or off. The mark differs by more than color, can be read on a phone, and hides no handle: it's a yellow square with the number, on a line to the post's knob, which turns yellow too. It stands under the post if there's room, clear of the strips, and goes when the proposal does.
 - A narrow delivering range is drawn a few pixels wide, so that it can be seen, and its words give it exactly. A post's ranges are listed under the picture.
 - Tabs share the switch. The survey's code is fetched when it's first needed, and if it can't be, the page says that it's waiting for the network, and tries again.
 
@@ -76,7 +76,8 @@ These hold for every track, load and set of trips. They're about the rules, whic
 - Showing a friend's railway leaves your own plan as it was, until you change theirs. That a link is opened this way, that your own plan is the one saved, and what Undo brings back, are only tested.
 - A mountain's first plan is within its limits, and moving a post, filling the tank or changing a trip keeps a plan within them. That each makes the change that was asked for is only tested.
 - **A strip says just what a run would do at each setting,** from one limit to the other, with no setting left out and no range cut in two. Every control has one. A strip that's looked up for a plan is true of that plan, whichever was surveyed. Asking about the plan on show, drawing the strips and wording their ranges are only tested.
-- **A proposal is within the mountain's limits, ends just as its figures say, and beats the run.** No change that the foreman tries beats it, so it delivers whenever one of those would, and he has none only if nothing beats the run. A tie goes to the earlier control in his list, then to the nearer setting, and then to the lower. The order of that list, where a new trip stands, that a change leaves the other controls alone, and his words, are only tested.
+- **A proposal is within the mountain's limits, ends just as its figures say, and beats the run.** No change that the foreman tries beats it, so it delivers whenever one of those would, and he has none only if nothing beats the run. Before any rounding, a tie goes to the earlier control in his list, then to the nearer setting, and then to the lower. The order of that list, where a new trip stands, that a change leaves the other controls alone, and his words, are only tested.
+- **Liters that deliver are given as a multiple of 10, unless the next one in his direction wouldn't deliver or wouldn't fit the tank.** Rounding goes to just that next multiple, and touches no other kind of proposal. It never changes the control, the direction or the outcome. That it's the winner of the tie that gets rounded is only tested.
 - A key with Alt, Ctrl or Meta is never read as a move. That posts and graphs go by that reading, and that the browser still gets the key, are only tested.
 
 ## What's checked as the page runs
@@ -94,6 +95,7 @@ These hold for every track, load and set of trips. They're about the rules, whic
 - That surveying changes no plan, Undo, logbook, best or star, that the survey follows the plan on show, and what "Try it" does. The strips and proposals are also compared with a plain model that makes each change and runs it.
 - That strips line up with their sliders and guides, and that the trips' numbers on the graphs are apart.
 - That a splash's label and the sign at the end of a run hide no handle and no other label, and have 10-pixel type in any window from 280 pixels wide. That a label doesn't hide the marked speed.
+- That a post's mark comes and goes with the proposal, leads to that post, has type of at least 10 pixels, and hides no handle, label or sign. That neither the verdict nor the gauges hide it.
 - That the trips' drops are apart and in the picture, that their stems lead to their trips, and that each can be picked up, on crowded plans at a desk's width and a phone's. That neither the verdict nor the gauges hide one.
 - That the keys show what holding a post shows, and for how long.
 - Dragging, touch, keys, interrupted gestures and runs, Undo, links, forged, damaged or full storage, two tabs at once, and a phone's width.
