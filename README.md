@@ -63,27 +63,41 @@ The survey is off at first, and costs no stars. While it's on, the load, each tr
 
 ## What's proved
 
-These hold for every track, load and set of trips. They're about the rules, which are nearly all in site/src/rules, and say nothing of what's drawn. Nor do they rule out a panic, except where they say so.
+These hold for every track, load and set of trips. They're about the rules, which are nearly all in site/src/rules. What the page draws and says is only tested, and no proof rules out a panic unless it says so.
+
+**A run**
 
 - **The rope's length never changes.** At every step of a run, the piano has climbed as many steps as the tank has descended. That the steps are equally long on the curved rails is only tested.
 - **Water aboard plus water dumped is the whole liters loaded,** at every step, and neither is ever negative. What's been dumped is what the trips so far asked for, until the tank is dry. The splashes add up to just that, with one for each place where water left.
-- **A delivery counts if, and only if, the piano reaches the platform below its own mountain's marked speed.** A plan is run with its own track, water and trips, and that mountain's piano. Laying the track through the posts is only tested.
+- **The piano is delivered if, and only if, it reaches the platform below its own mountain's marked speed.** A plan is run with its own track, water and trips, and that mountain's piano. Laying the track through the posts is only tested.
 - The cars start at rest, take every step that they have the speed to finish, and stall at the first that they haven't. Until then, each speed follows from the one before and their acceleration, and they never stall where they're gaining speed. Working out the pulls, the acceleration and the time is only tested.
-- A delivery earns one star for each goal that it meets, and any other run earns none. Working out the time and the cost that are held against the goals is only tested.
-- A saved best that has been read counts exactly when its plan can be built and delivers, and then for the stars that this plan earns.
-- Only a run of your own saved plan reaches the record, from anywhere in the page. That every such run does reach it, and what the verdict says, are only tested.
-- A delivery that reaches the record is kept with its own plan and stars, unless one with more stars is there. It can then be read back, with the same plan and stars and without a panic. Nothing else in the record changes, so no run takes away a delivery or a star. Storing the record in the browser, and adding it up for the tally, are only tested.
+- A delivery earns one star for each goal that it meets, and any other run earns none. Working out its time and its cost is only tested.
+
+**Your plans and your bests**
+
+- Only a run of your own saved plan can become your best. That every such run is considered is only tested.
+- A delivery that's considered becomes that mountain's best, with its own plan and stars, unless the best has more stars. It reads back the same, without a panic. No other best changes, so no run takes away a delivery or a star.
+- A saved best counts exactly when its plan can be built and delivers, and then for the stars that this plan earns.
 - Showing a friend's railway leaves your own plan as it was, until you change theirs. That a link is opened this way, that your own plan is the one saved, and what Undo brings back, are only tested.
-- A mountain's first plan is within its limits, and moving a post, filling the tank or changing a trip keeps a plan within them. That each makes the change that was asked for is only tested.
-- **A strip says just what a run would do at each setting,** from one limit to the other, with no setting left out and no range cut in two. Every control has one. A strip that's looked up for a plan is true of that plan, whichever was surveyed. Asking about the plan on show, drawing the strips and wording their ranges are only tested.
-- **A proposal is within the mountain's limits, ends just as its figures say, and beats the run.** No change that the foreman tries beats it, so it delivers whenever one of those would, and he has none only if nothing beats the run. Before any rounding, a tie goes to the earlier control in his list, then to the nearer setting, and then to the lower. The order of that list, where a new trip stands, that a change leaves the other controls alone, and his words, are only tested.
-- **Liters that deliver are given as a multiple of 10, unless the next one in his direction wouldn't deliver or wouldn't fit the tank.** Rounding goes to just that next multiple, and touches no other kind of proposal. It never changes the control, the direction or the outcome. That it's the winner of the tie that gets rounded is only tested.
-- A key with Alt, Ctrl or Meta is never read as a move. That posts and graphs go by that reading, and that the browser still gets the key, are only tested.
+- A mountain's first plan is within its limits, and moving a post, filling the tank or changing a trip keeps a plan within them. That each changes what you asked for and nothing else is only tested.
+- Posts and graphs share one rule for the arrow keys, by which a key with Alt, Ctrl or Meta is no move. That they follow it, and that the browser still gets the key, are only tested. The sliders are the browser's own, and don't follow it.
+
+Saving plans and bests in the browser, reading what's saved there, and adding up the tally are only tested.
+
+**The survey and the foreman**
+
+- **A strip says just what a run would do at each setting,** from one limit to the other, with no setting left out and no range cut in two. Every control has one. A strip that's kept from an earlier plan is used only if it's just as true of the new one.
+- **A proposal is within the mountain's limits, ends just as its figures say, and beats the run.** No change that the foreman tries beats it, so it delivers whenever one of those would. He has none only if nothing beats the run.
+- **Liters that deliver are given as a multiple of 10, unless the next one in his direction wouldn't deliver or wouldn't fit the tank.** Rounding goes to just that next multiple, and touches no other kind of proposal. It never changes the control, the direction or the outcome.
+- Given a list of controls, a tie goes to the earlier one, then to the nearer setting, and then to the lower. That the foreman lists them in the order above, and that it's the tie's winner that he rounds and proposes, are only tested.
+
+These four proofs take some things on trust, which are only tested: that trying a setting leaves the other controls alone, that a new trip stands where "Add a trip" would put it, and that each trial's outcome, speed and distance are copied rightly from its run. That the page asks about the plan on show is only tested too.
 
 ## What's checked as the page runs
 
 - A plan from a link or from storage is checked against its mountain's limits, and passed over if it breaks them. It's proved that no link or saved best gets around that check. For a saved draft that's only tested, and so is that a good link or draft is accepted.
 - Every plan is checked once more before it's run, and each speed, time and cost has to be a finite number. Only a bug could fail those checks, so they panic. It isn't proved that a run never panics.
+- The splashes' labels, the sign at the end of a run and a post's mark each have to find room in the picture. If one can't, the page panics and the picture vanishes. That does happen to a few plans on a narrow phone, as REVIEWS.md shows.
 
 ## What's only tested
 
