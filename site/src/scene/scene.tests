@@ -1,6 +1,6 @@
 import random
 import test_tabs { BrowserTab, css, open_tab, wait }
-import ../helpers { close_trips_link, gauges, run_with, surveyed }
+import ../helpers { close_trips_link, gauges, run_to_end, run_with, surveyed, verdict }
 
 with test_tabs
 
@@ -80,5 +80,40 @@ test "on a phone, the labels and the sign have 10-pixel type, and hide no handle
       expect not (figures + signs[..i]).any(other => other.overlaps(sign))
       expect picture.y <= sign.y and sign.height >= 10.0
     }
+  }
+}
+
+fn expect_whole_crash(tab: BrowserTab, label: Str) {
+  expect tab.texts(css(".end-flag text, .splash text")) == ["Crash!", label, label, label]
+  expect tab.count(css(".post .knob")) == 7 and tab.count(css(".trip .knob")) == 3
+  expect not tab.has_text(css("body"), "Something went wrong")
+  picture = tab.bounding_box(css(".scene"))
+  signs = tab.bounding_boxes(css(".end-flag rect, .splash text"))
+  figures = tab.bounding_boxes(css(".knob, .backing, .speed-sign circle"))
+  for i, sign in signs {
+    expect not (figures + signs[..i]).any(other => other.overlaps(sign))
+    expect picture.x <= sign.x and sign.x + sign.width <= picture.x + picture.width
+    expect picture.y <= sign.y and sign.y + sign.height <= picture.y + picture.height
+  }
+}
+
+test "the picture stays when labels and strips crowd the summit on a phone" {
+  set_time_limit(120s)
+  (width, code, label, speed) = each(
+    (360, "67_89_205_212_273_318_374_1800_17_100_15_100_18_100", "−100 L", "13.91"),
+    (320, "45_160_195_234_270_295_390_1800_7_10_13_10_15_10", "−10 L", "15.07"),
+    (280, "66_96_191_223_274_327_355_1300_8_10_11_10_3_10", "−10 L", "12.12"),
+  )
+  tab = surveyed("/?plan=staircase_{code}")
+  tab.resize(width, 800)
+  run_to_end(tab)
+  wait(3s)
+  expect verdict(tab) == ["Hit the buffers at {speed} m/s"]
+  if width == 360 { expect tab.has_text(css(".remedy"), "at trip 3: 1011 L") }
+  expect_whole_crash(tab, label)
+  for _ in 0..2 {
+    tab.click(css("#survey"))
+    wait(3s)
+    expect_whole_crash(tab, label)
   }
 }
