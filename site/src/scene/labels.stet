@@ -36,6 +36,8 @@ pub data Layout { type_size: Int = desk_type, has_strips: Bool = false }
 
 // The type that's at least 10 pixels high in a window this wide, which has up to 32 of margin.
 pub fn type_size(window_width: Int) -> Int {
+  claim never panics
+
   max(desk_type, 12_000.ceil_div(max(window_width, narrowest_window) - 32))
 }
 
@@ -63,6 +65,9 @@ pub fn place(
   track: Track,
   layout: Layout,
 ) -> List<Spot> {
+  claim never panics
+  claim result.size == splashes.size
+
   var taken = figures(plan, site, track), middles = List<Spot>()
   for splash in splashes {
     badge = drawing.spot(track.points[splash.tank_at]).plus(0.0, drops.depth)
@@ -84,6 +89,8 @@ pub fn place_flag(
   track: Track,
   layout: Layout,
 ) -> Spot {
+  claim never panics
+
   (site, cars) = (ended.on.site(), cars_at(ended.run.last().rig, ended.track))
   taken =
     figures(plan, site, track) + strips(site, layout) + labels.map(it => layout.label_at(it)) + cars
@@ -101,6 +108,8 @@ pub fn place_flag(
 // The middle of the mark on a post of the plan that ran. It gives way to the labels and the sign,
 // so none of them moves when it comes.
 pub fn place_mark(post: PostIndex, ended: Attempt, labels: [Spot], layout: Layout) -> Spot {
+  claim never panics
+
   (site, plan, track) = (ended.on.site(), ended.plan, ended.track)
   top = drawing.post_top(post, plan.heights[post])
   flag = layout.flag_at(place_flag(ended, labels, plan, track, layout))
