@@ -50,6 +50,7 @@ The survey is off at first, and costs no stars. While it's on, the load, each tr
 - After a stall, the foreman gives both pulls. If their figures are the same, he says that they're too evenly matched.
 - Both graphs mark each trip with its number. The numbers of close trips stand side by side.
 - On a phone, the splashes' labels and the sign at a stall or a crash have type of at least 10 pixels, and hide no handle.
+- However crowded the picture is, it stays, with the sign, the splashes' labels and a post's mark. One that has no room in its usual place takes the nearest room in the whole picture. If there's none, it may cover a strip, and as a last resort anything but a handle.
 - A run is shown at least three times faster than life. Changing the plan or the mountain calls it off, and it then counts for nothing.
 - Escape, or a touch that's interrupted, takes a drag back. A slider that's still held begins a new drag if it's moved again.
 - Holding a post shows where both cars are as the piano passes it, in the picture and the graphs, until the pointer lets go. Reaching a post by Tab, or moving it by an arrow key, shows the same until the focus leaves, the brake is released or the mountain changes. Pointing at a graph, or holding a handle, wins while it lasts.
@@ -93,11 +94,14 @@ Saving plans and bests in the browser, reading what's saved there, and adding up
 
 These four proofs take some things on trust, which are only tested: that trying a setting leaves the other controls alone, that a new trip stands where "Add a trip" would put it, and that each trial's outcome, speed and distance are copied rightly from its run. That the page asks about the plan on show is only tested too.
 
+**The picture**
+
+- Finding places for the splashes' labels, the sign at the end of a run and a post's mark never panics, for any plan, run or window, with strips or without. Every splash gets a place for its label. What they cover there, and that the rest of the picture is drawn without a panic, are only tested.
+
 ## What's checked as the page runs
 
 - A plan from a link or from storage is checked against its mountain's limits, and passed over if it breaks them. It's proved that no link or saved best gets around that check. For a saved draft that's only tested, and so is that a good link or draft is accepted.
 - Every plan is checked once more before it's run, and each speed, time and cost has to be a finite number. Only a bug could fail those checks, so they panic. It isn't proved that a run never panics.
-- The splashes' labels, the sign at the end of a run and a post's mark each have to find room in the picture. If one can't, the page panics and the picture vanishes. That does happen to a few plans on a narrow phone, as REVIEWS.md shows.
 
 ## What's only tested
 
@@ -109,6 +113,7 @@ These four proofs take some things on trust, which are only tested: that trying 
 - That surveying changes no plan, Undo, logbook, best or star, that the survey follows the plan on show, and what "Try it" does. The strips and proposals are also compared with a plain model that makes each change and runs it.
 - That strips line up with their sliders and guides, and that the trips' numbers on the graphs are apart.
 - That a splash's label and the sign at the end of a run hide no handle and no other label, and have 10-pixel type in any window from 280 pixels wide. That a label doesn't hide the marked speed.
+- That a sign with no room covers a strip before anything else, and never a handle. That uses made-up crowds, since no plan is known to fill the picture.
 - That a post's mark comes and goes with the proposal, leads to that post, has type of at least 10 pixels, and hides no handle, label or sign. That neither the verdict nor the gauges hide it.
 - That the trips' drops are apart and in the picture, that their stems lead to their trips, and that each can be picked up, on crowded plans at a desk's width and a phone's. That neither the verdict nor the gauges hide one.
 - That the keys show what holding a post shows, and for how long.

@@ -1,5 +1,6 @@
 // Finds room for each splash's label, the sign at the end of a run and the mark on a post, where
-// they hide no handle, no other label and not the marked speed.
+// they hide no handle, no other label and not the marked speed. A panic here would blank the whole
+// picture, so each of them gets a place however crowded that is.
 import ../rules/attempt { Attempt }
 import ../rules/mountain { Site }
 import ../rules/plan { Plan, PostIndex }
@@ -8,7 +9,7 @@ import ../rules/track { Track }
 import ./drawing { Spot }
 import ./drops
 
-// From any farther, a label wouldn't seem to belong to its splash.
+// From any farther, a label would hardly seem to belong to its splash.
 const reach = 180.0
 
 const desk_type = 17
@@ -27,6 +28,11 @@ fn Area.is_in_picture(self) -> Bool {
   @width / 2.0 <= @middle.x <= drawing.width - @width / 2.0
     and @height / 2.0 <= @middle.y <= drawing.height - @height / 2.0
 }
+
+// What a sign has to keep clear of. The figures are all that's neither a handle nor a strip.
+data Taken { handles: List<Area>, figures: List<Area>, strips: List<Area> }
+
+fn Taken.all(self) -> List<Area> { @handles + @figures + @strips }
 
 // The most that the gauges cover, in a window where layout.css lays them over the picture.
 const gauges = Area { middle: Spot { x: 985.0, y: 562.0 }, width: 430.0, height: 156.0 }
@@ -68,20 +74,19 @@ pub fn place(
   claim never panics
   claim result.size == splashes.size
 
-  var taken = figures(plan, site, track), middles = List<Spot>()
+  var taken = taken_by(plan, site, track, layout), middles = List<Spot>()
   for splash in splashes {
     badge = drawing.spot(track.points[splash.tank_at]).plus(0.0, drops.depth)
-    label = room_near(badge, strips(site, layout) + copy taken, layout)
-      else room_near(badge, taken, layout)
-      else panic("a mountain's few trips can't fill all the room round one of them")
+    label = room_near(badge, taken.all(), layout) else room_anywhere(layout.label_at(badge), taken)
     middles.push(label.middle)
-    taken.push(label)
+    taken.figures.push(label)
   }
 
   middles
 }
 
-// The middle of the sign at the end of a run. It's above the piano, and clear of the plan on show.
+// The middle of the sign at the end of a run. It's clear of the plan on show, and above the piano
+// if there's room.
 pub fn place_flag(
   ended: Attempt,
   labels: [Spot],
@@ -92,8 +97,8 @@ pub fn place_flag(
   claim never panics
 
   (site, cars) = (ended.on.site(), cars_at(ended.run.last().rig, ended.track))
-  taken =
-    figures(plan, site, track) + strips(site, layout) + labels.map(it => layout.label_at(it)) + cars
+  var taken = taken_by(plan, site, track, layout)
+  taken.figures += labels.map(it => layout.label_at(it)) + cars
   wanted = cars[0].middle.plus(0.0, -54.0 - layout.flag_at(cars[0].middle).height / 2.0)
   var spots = List<Area>()
   for column in -12..=12 {
@@ -102,7 +107,8 @@ pub fn place_flag(
     }
   }
 
-  (nearest_free(spots, wanted, taken) else panic("there's always room in the sky")).middle
+  flag = nearest_free(spots, wanted, taken.all()) else room_anywhere(layout.flag_at(wanted), taken)
+  flag.middle
 }
 
 // The middle of the mark on a post of the plan that ran. It gives way to the labels and the sign,
@@ -119,11 +125,8 @@ pub fn place_mark(post: PostIndex, ended: Attempt, labels: [Spot], layout: Layou
 
   // The post's height is written here while it's pointed at, at a desk or on a phone.
   height_label = Area { middle: top.plus(0.0, -115.0), width: 100.0, height: 92.0 }
-  taken = figures(plan, site, track)
-    + strips(site, layout)
-    + labels.map(it => layout.label_at(it))
-    + cars
-    + [flag, height_label, gauges]
+  var taken = taken_by(plan, site, track, layout)
+  taken.figures += labels.map(it => layout.label_at(it)) + cars + [flag, height_label, gauges]
 
   // It goes under its post if it can, where the verdict never reaches.
   size = layout.mark_size() + 4.0
@@ -136,10 +139,10 @@ pub fn place_mark(post: PostIndex, ended: Attempt, labels: [Spot], layout: Layou
       }
     }
 
-    if nearest_free(spots, top, taken) is some(found) { return found.middle }
+    if nearest_free(spots, top, taken.all()) is some(found) { return found.middle }
   }
 
-  panic("there's always room in the sky")
+  room_anywhere(Area { middle: top, width: size, height: size }, taken).middle
 }
 
 // The piano's car, and then the tank's.
@@ -150,16 +153,17 @@ fn cars_at(rig: Rig, track: Track) -> List<Area> {
 }
 
 // These are their sizes on a phone, where scene.css draws them largest.
-fn figures(plan: Plan, site: Site, track: Track) -> List<Area> {
-  var areas = drops.place(track, plan.trips).map(middle => {
+fn taken_by(plan: Plan, site: Site, track: Track, layout: Layout) -> Taken {
+  var handles = drops.place(track, plan.trips).map(middle => {
     Area { middle: middle.plus(0.0, -6.0), width: 46.0, height: 62.0 }
   })
 
   for i, height in plan.heights {
-    areas.push(Area { middle: drawing.post_top(i, height), width: 42.0, height: 42.0 })
+    handles.push(Area { middle: drawing.post_top(i, height), width: 42.0, height: 42.0 })
   }
 
-  areas + [Area { middle: drawing.speed_sign(site).plus(0.0, 16.0), width: 86.0, height: 86.0 }]
+  speed_sign = Area { middle: drawing.speed_sign(site).plus(0.0, 16.0), width: 86.0, height: 86.0 }
+  Taken { handles, figures: [speed_sign], strips: strips(site, layout) }
 }
 
 // Each post's guide, with its strip on one side and its pointers on the other.
@@ -202,6 +206,25 @@ fn spots_in_rows(top: Int, bottom: Int, badge: Spot, layout: Layout) -> List<Are
   }
 
   spots
+}
+
+// The nearest room in the whole picture. If there's none, a sign covers a strip, and as a last
+// resort anything but a handle.
+fn room_anywhere(wanted: Area, taken: Taken) -> Area {
+  corner = Area { ..wanted, middle: Spot { x: wanted.width / 2.0, y: wanted.height / 2.0 } }
+  var spots = List<Area>()
+  for x in 0..drawing.width.to_int_clamped() by 10 {
+    for y in 0..drawing.height.to_int_clamped() by 10 {
+      spots.push(Area { ..corner, middle: corner.middle.plus(F64(x), F64(y)) })
+    }
+  }
+
+  for avoided in [taken.all(), taken.handles + taken.figures, taken.handles] {
+    if nearest_free(spots, wanted.middle, avoided) is some(found) { return found }
+  }
+
+  // The track begins in the valley, so no handle can reach the top left corner.
+  corner
 }
 
 fn nearest_free(spots: [Area], wanted: Spot, taken: [Area]) -> Area? {

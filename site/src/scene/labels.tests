@@ -110,3 +110,35 @@ test "on a phone, the labels of three trips in the valley stay near them" {
     expect middle.distance_to(drawing.spot(track.points[10])) < 300.0
   }
 }
+
+// A strip, a figure or a handle that fills the picture's height, from one side to the other.
+fn wall(left: F64, right: F64) -> Area {
+  Area { middle: Spot { x: (left + right) / 2.0, y: 320.0 }, width: right - left, height: 640.0 }
+}
+
+test "a sign covers a strip only if there's no room at all, then a figure, and never a handle" {
+  wanted = Area { middle: Spot { x: 1100.0, y: 300.0 }, width: 200.0, height: 80.0 }
+  (strips_from, figures_from, expected_x) =
+    each((300.0, 600.0, 200.0), (199.0, 600.0, 500.0), (0.0, 199.0, 800.0))
+  taken = Taken {
+    strips: [wall(strips_from, figures_from)],
+    figures: [wall(figures_from, 900.0)],
+    handles: [wall(900.0, 1200.0)],
+  }
+
+  expect room_anywhere(wanted, taken).middle == Spot { x: expected_x, y: 300.0 }
+}
+
+test "with the picture full, a sign of any size still finds room that's clear of every handle" (
+  on: Mountain,
+  seed: u32,
+  around: Place,
+  width: WindowWidth,
+) {
+  set_time_limit(120s)
+  (plan, layout) = (crowded_plan(on, seed, around), Layout { type_size: type_size(width) })
+  track = plan.track(on.site())
+  full = Taken { ..taken_by(plan, on.site(), track, layout), figures: [wall(0.0, 1200.0)] }
+  sign = room_anywhere(layout.flag_at(drops.place(track, plan.trips)[0]), full)
+  expect sign.is_in_picture() and not handles_of(plan, track).any(it => it.overlaps(sign))
+}
