@@ -1,5 +1,5 @@
 // On Cowbell Meadow, post 4 begins 15 m up, and is drawn at (545, 410).
-import test_tabs { BoundingBox, BrowserTab, css, open_tab, wait }
+import test_tabs { BoundingBox, BrowserTab, becomes_true, css, open_blank_tab, open_tab, wait }
 import ../helpers { begin_drag, open_mountain, post_height, run_to_end, surveyed }
 import ../rules/helpers as plans
 import ../rules/mountain { Mountain }
@@ -320,4 +320,37 @@ fn expect_no_hidden_drop(tab: BrowserTab) {
     tab.resize(width, 800)
     for cover in drawn(tab, ".caption, .gauges") { expect not boxes.any(it => it.overlaps(cover)) }
   }
+}
+
+// A phone on its side, scrolled down until the picture fills its screen.
+fn sideways_phone(address: Str) -> BrowserTab {
+  tab = open_blank_tab()
+  tab.add_touch_screen()
+  tab.resize(844, 390)
+  tab.visit(address)
+  tab.scroll_by(css("h1"), 0.0, 130.0)
+  expect becomes_true(10s, () => scrolled(tab) == 130.0)
+  tab
+}
+
+fn scrolled(tab: BrowserTab) -> F64 { -tab.bounding_box(css(".page")).y }
+
+fn swipe(tab: BrowserTab, from: Spot, down: F64) {
+  tab.finger_down(css(".scene"), from.x, from.y)
+  tab.finger_move(css(".scene"), from.x, from.y + down)
+  tab.finger_up()
+}
+
+test "on a phone on its side, a swipe on the grass scrolls to the brake, and a post still drags" {
+  tab = sideways_phone("/")
+  expect tab.bounding_box("Release the brake").y > 390.0
+  swipe(tab, Spot { x: 700.0, y: 500.0 }, -250.0)
+  brake = tab.bounding_box("Release the brake")
+  expect brake.y + brake.height <= 390.0 and tab.is_disabled("Undo")
+
+  before = scrolled(tab)
+  swipe(tab, Spot { x: 545.0, y: 410.0 }, -50.0)
+  expect post_height(tab, 4) == "20.0 m" and scrolled(tab) == before
+  tab.click("Undo")
+  expect post_height(tab, 4) == "15.0 m" and tab.is_disabled("Undo")
 }
