@@ -13,6 +13,7 @@ import ./scene/stage { Stage }
 import ./state/probe
 import ./state/saved
 import ./state/sharing
+import ./state/workshop
 
 // A survey is thousands of runs, which take a third as long in Wasm.
 const config = site.Config { wasm: ["site/src/rules/survey"] }
@@ -30,6 +31,8 @@ view Page() {
       commands.press(event)
     }
     on.pointerdown={probe.set_tabbing(false)}
+    // While a handle is held, no finger may scroll, since that would call off the drag.
+    on.touchmove={if workshop.grip is not none { event.prevent_default() }}
   >
     <Masthead/>
     <main>

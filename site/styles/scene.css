@@ -14,7 +14,8 @@
   --timber: #e0b483; --cutting: #8f8aa6; --rail: #15131f;
 }
 
-.scene { display: block; width: 100%; touch-action: none; user-select: none; -webkit-user-select: none; }
+/* A swipe scrolls the page, unless it has taken a handle, in which case app.stet prevents that. */
+.scene { display: block; width: 100%; touch-action: pan-y; user-select: none; -webkit-user-select: none; }
 .scene text { text-anchor: middle; font-weight: 700; }
 
 .sky-high { stop-color: var(--sky-high); }
