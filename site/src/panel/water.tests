@@ -1,4 +1,4 @@
-import test_tabs { css, open_tab }
+import test_tabs { BrowserTab, css, open_tab }
 import ../helpers { begin_drag, enter, gauges, open_mountain }
 
 with test_tabs
@@ -71,4 +71,43 @@ test "a number that was left in the field doesn't overrule a later touch on the 
   tab.finger_up()
   tab.tap("Release the brake")
   expect gauges(tab)[4] == "500 L"
+}
+
+// Drags a slider that's held until it shows just this setting.
+fn slide_to(tab: BrowserTab, slider: Str, setting: Int) {
+  var low = 0.0, high = tab.bounding_box(slider).width
+  for _ in 0..16 {
+    x = (low + high) / 2.0
+    tab.point_at(slider, x, 8.0)
+    shown = tab.value(slider).to_int() else panic("a slider holds a number")
+    if shown == setting { return }
+    if (shown < setting) == (slider == "Place of trip 1") { high = x } else { low = x }
+  }
+
+  panic("{slider} never showed {setting}")
+}
+
+test "a slider that's dragged back to where it began, after R, is saved and can be undone" {
+  set_time_limit(120s)
+  (slider, first, other) =
+    each(("Fill the tank", 200, 300), ("Place of trip 1", 50, 70), ("Size of trip 1", 50, 250))
+  tab = open_tab("/")
+  if slider != "Fill the tank" { tab.click("Add a trip") }
+  tab.hover(slider)
+  tab.pointer_down()
+  slide_to(tab, slider, other)
+  tab.press("r")
+  slide_to(tab, slider, first)
+  tab.pointer_up()
+  expect tab.value(slider) == "{first}"
+
+  if each(true, false) {
+    tab.reload()
+    expect tab.value(slider) == "{first}"
+  } else {
+    for earlier in [other, first] {
+      tab.click("Undo")
+      expect tab.value(slider) == "{earlier}"
+    }
+  }
 }
