@@ -1,3 +1,4 @@
+import json
 import random
 import test_tabs { BrowserTab, css, open_tab, wait }
 import ../helpers { enter, open_mountain, post_height, verdict }
@@ -83,6 +84,14 @@ fn settings(tab: BrowserTab) -> (Text?, List<Text>) {
   (post_height(tab, 2), sliders.map(it => tab.value(it)))
 }
 
+// The same, as the browser has saved it.
+fn saved_settings(tab: BrowserTab) -> (Text?, List<Text>) {
+  stored = tab.stored(:local, "drafts") else panic("no plan has been saved")
+  plan = json.decode<Map<Text, Plan>>(stored).get("meadow") else panic("the meadow isn't saved")
+  height = "{(F64(plan.heights[1]) / 10.0).to_fixed(1)} m"
+  (height, ["{plan.liters}", "{plan.trips[0].place}", "{plan.trips[0].liters}"])
+}
+
 const draggables: List<Text> = [
   "[aria-label='Post 2'] .knob",
   ".trip .knob",
@@ -118,6 +127,38 @@ test "every drag is saved if it's let go, and taken back if it's called off" {
   expect settings(tab) == expected
   tab.reload()
   expect settings(tab) == expected
+}
+
+// Drags something from its middle and back again, and presses a key at the far end.
+fn drag_out_and_back(tab: BrowserTab, selector: Str, key: Str, is_finger: Bool) {
+  (box, page) = (tab.bounding_box(css(selector)), tab.bounding_box(css(".page")))
+  (x, y) = (box.x + box.width / 2.0 - page.x, box.y + box.height / 2.0 - page.y)
+  if is_finger {
+    begin_touch(tab, selector)
+    tab.press(key)
+    tab.finger_move(css(".page"), x, y)
+    tab.finger_up()
+  } else {
+    tab.point_at(css(".page"), x, y)
+    tab.pointer_down()
+    tab.point_at(css(".page"), x + 40.0, y - 5.0)
+    tab.press(key)
+    tab.point_at(css(".page"), x, y - 1.0)
+    tab.pointer_up()
+  }
+}
+
+test "once a drag is let go, the plan on show is the one that's saved, whatever key was pressed" {
+  set_time_limit(120s)
+  (selector, is_finger) = (each(draggables), each(false, true))
+  tab = open_tab("/")
+  tab.click("Add a trip")
+
+  // The first drag brings a slider to its middle, so that the others end just where they begin.
+  for key in ["shift", "r", "ctrl+shift+z", "ctrl+z", "escape", "right", "tab"] {
+    drag_out_and_back(tab, selector, key, is_finger)
+    expect saved_settings(tab) == settings(tab)
+  }
 }
 
 test "of a typed number and a touch on any slider, the later wins and neither is lost" {
