@@ -53,6 +53,7 @@ The survey is off at first, and costs no stars. While it's on, the load, each tr
 - However crowded the picture is, it stays, with the sign, the splashes' labels and a post's mark. One that has no room in its usual place takes the nearest room in the whole picture. If there's none, it may cover a strip, and as a last resort anything but a handle.
 - A run is shown at least three times faster than life. Changing the plan or the mountain calls it off, and it then counts for nothing.
 - An up or down swipe on the picture scrolls the page, unless it takes a post or a drop. While one of those is held, no finger scrolls.
+- Letting go of a slider saves what it shows, as a change that Undo takes back, wherever it began and whatever was pressed meanwhile. So once you've let go of everything, the plan on show is the one that's saved, unless it's a friend's that you haven't changed.
 - Escape, or a touch that's interrupted, takes a drag back. A slider that's still held begins a new drag if it's moved again.
 - Holding a post shows where both cars are as the piano passes it, in the picture and the graphs, until the pointer lets go. Reaching a post by Tab, or moving it by an arrow key, shows the same until the focus leaves, the brake is released or the mountain changes. Pointing at a graph, or holding a handle, wins while it lasts.
 - On a post or a graph, an arrow key moves one notch, or ten with Shift. With Alt, Ctrl or Meta it does nothing, and is left to the browser.
@@ -118,6 +119,7 @@ These four proofs take some things on trust, which are only tested: that trying 
 - That a post's mark comes and goes with the proposal, leads to that post, has type of at least 10 pixels, and hides no handle, label or sign. That neither the verdict nor the gauges hide it.
 - That the trips' drops are apart and in the picture, that their stems lead to their trips, and that each can be picked up, on crowded plans at a desk's width and a phone's. That neither the verdict nor the gauges hide one.
 - That a swipe on the picture either holds a handle or scrolls the page.
+- That the plan on show is the one in storage once a drag is let go, with keys pressed in the middle of it.
 - That the keys show what holding a post shows, and for how long.
 - Dragging, touch, keys, interrupted gestures and runs, Undo, links, forged, damaged or full storage, two tabs at once, and a phone's width.
 
