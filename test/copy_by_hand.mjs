@@ -1,0 +1,43 @@
+#!/usr/bin/env node
+// With the clipboard refused, a railway's link has to be read and copied from its notice.
+import assert from "node:assert/strict";
+import { inChromium } from "./support/chromium.mjs";
+
+// Whether all of the notice's words, and its ×, are inside both the notice and the window.
+function isAllInSight() {
+  const notice = document.querySelector(".toast");
+  const contents = document.createRange();
+  contents.selectNodeContents(notice);
+  const window = new DOMRect(0, 0, document.documentElement.clientWidth, innerHeight);
+  return [window, notice.getBoundingClientRect()].every(outer => [...contents.getClientRects()].every(
+    it => it.left >= outer.left && it.right <= outer.right && it.top >= outer.top && it.bottom <= outer.bottom,
+  ));
+}
+
+// A point on the link's last character.
+function endOfLink() {
+  const words = document.createRange();
+  words.selectNodeContents(document.querySelector(".toast span"));
+  const line = [...words.getClientRects()].at(-1);
+  return { x: line.right - 3, y: line.top + line.height / 2 };
+}
+
+async function expectWholeLink(tab, code, width) {
+  await tab.click("[aria-label='Copy a link to this railway']");
+  await tab.waitFor(".toast");
+  assert.ok(await tab.ask(isAllInSight), `at ${width} pixels, the notice of ${code} is cut off`);
+  await tab.clickAt(await tab.ask(endOfLink), 3);
+  const [selected, origin] = await tab.ask(() => [getSelection().toString().trim(), location.origin]);
+  assert.equal(selected, `${origin}/?plan=${code}`);
+  await tab.click(".toast-dismiss");
+  await tab.waitFor(".toast", 0);
+}
+
+await inChromium(async open => {
+  for (const width of [1300, 390, 320]) {
+    const tab = await open("/", { width });
+    await tab.click("[role=tab]:last-of-type");
+    await tab.click("section[tabindex] header button");
+    await expectWholeLink(tab, "staircase_78_98_196_218_306_326_388_550_50_180", width);
+  }
+});
