@@ -58,6 +58,7 @@ The survey is off at first, and costs no stars. While it's on, the load, each tr
 - Holding a post shows where both cars are as the piano passes it, in the picture and the graphs, until the pointer lets go. Reaching a post by Tab, or moving it by an arrow key, shows the same until the focus leaves, the brake is released or the mountain changes. Pointing at a graph, or holding a handle, wins while it lasts.
 - On a post or a graph, an arrow key moves one notch, or ten with Shift. With Alt, Ctrl or Meta it does nothing, and is left to the browser.
 - A link's railway is shown in place of your own, which a reload or Undo brings back. Once you change it, it's saved as yours. Each mountain has its own Undo, until you reload.
+- If the browser refuses the clipboard, the link is shown in a notice, to be copied by hand. It wraps to fit, with nothing added to it, and stays until it's closed.
 - A run goes on record only if its plan is your own saved plan for that mountain, however it became so: by a change, by Restore in the logbook, or because a link holds the very plan that you have.
 - A friend's railway still runs, is logged, and shows its verdict and the goals that it meets. If it delivers, the verdict says that it's shared and isn't counted. Once you change it the next run counts, but the earlier one still doesn't. Bests that are already saved stand.
 - Tabs share each mountain's plan. A change in one shows in the others, and clears their Undo for that mountain. If two tabs save within a few milliseconds, one save may be lost.

@@ -72,6 +72,9 @@ svg.star.earned { color: var(--gold); fill: var(--gold); opacity: 1; }
 .help h2 { font-size: 1.6rem; outline: none; }
 .help li + li { margin-top: 0.35rem; }
 
+/* A link is one long word. It has a line of its own, so that a triple click selects just the link. */
+.toast { overflow-wrap: anywhere; white-space: pre-line; }
+
 @media (max-width: 75rem) {
   .masthead { flex-wrap: wrap; justify-content: space-between; padding: 0.5rem 0; }
   .masthead [role=tablist] { order: 1; flex-basis: 100%; }

@@ -13,7 +13,7 @@ pub action copy_link() {
   if await Clipboard.write(link) {
     toasts.show("Copied a link to this railway.", kind: :success)
   } else {
-    toasts.show("Copy this link: {link}", duration: 0s)
+    toasts.show("Copy this link:\n{link}", duration: 0s)
   }
 }
 
