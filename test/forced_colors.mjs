@@ -7,7 +7,7 @@ import { inChromium } from "./support/chromium.mjs";
 function wordsIn(selector) {
   const backdrop = element => {
     const color = getComputedStyle(element).backgroundColor;
-    return /, 0\)$/.test(color) ? backdrop(element.parentElement) : color;
+    return /^rgba.*, 0\)$/.test(color) ? backdrop(element.parentElement) : color;
   };
 
   return [...document.querySelectorAll(selector)].flatMap(element => {
@@ -64,5 +64,18 @@ await inChromium(async open => {
     const [tank, piano] = await tab.ask(marksAndLines);
     assert.notEqual(tank.mark.color, piano.mark.color);
     assert.deepEqual([tank.mark, piano.mark], [tank.line, piano.line]);
+
+    // With these the page has strips, a trip's row, and the last run's line in its key.
+    await tab.click("#survey");
+    await tab.click("section[tabindex] header button");
+    await tab.waitFor(".key.earlier");
+    for (const { name, mark, line } of await tab.ask(marksAndLines)) assert.deepEqual(mark, line, name);
+
+    // The picture and the graphs are SVG, which keeps its own colors.
+    for (let mountain = 1; mountain <= 6; mountain++) {
+      await tab.click(`[role=tab]:nth-of-type(${mountain})`);
+      await tab.waitFor(`[role=tab]:nth-of-type(${mountain})[aria-selected=true]`);
+      expectReadable(await tab.ask(wordsIn, "body :not(svg *, :disabled)"));
+    }
   }
 });

@@ -105,15 +105,16 @@ export async function inChromium(checks) {
   const stdio = ["ignore", "ignore", "ignore", "pipe", "pipe"];
   const browser = spawn(program, flags, { stdio, timeout: 240_000 });
   const ended = once(browser, "exit");
+  const send = connect(browser);
   try {
-    const send = connect(browser);
     const cutShort = ended.then(() => { throw new Error("Chromium ended before the checks did"); });
     const open = (address, options) => openTab(send, origin + address, options);
     await Promise.race([checks(open), cutShort]);
   } finally {
-    browser.kill();
+    // If it were killed, its other processes would go on writing to the profile.
+    await Promise.race([ended, send("Browser.close")]);
     await ended;
     server.close();
-    fs.rmSync(profile, { recursive: true, force: true, maxRetries: 10 });
+    await fs.promises.rm(profile, { recursive: true, force: true, maxRetries: 10 });
   }
 }
