@@ -51,6 +51,7 @@ The survey is off at first, and costs no stars. While it's on, the load, each tr
 - Both graphs mark each trip with its number. The numbers of close trips stand side by side.
 - On a phone, the splashes' labels and the sign at a stall or a crash have type of at least 10 pixels, and hide no handle.
 - However crowded the picture is, it stays, with the sign, the splashes' labels and a post's mark. One that has no room in its usual place takes the nearest room in the whole picture. If there's none, it may cover a strip, and as a last resort anything but a handle.
+- In forced colors, the open mountain's tab has the theme's highlight. The graphs keep their own colors, and each mark in a key looks like its line.
 - A run is shown at least three times faster than life. Changing the plan or the mountain calls it off, and it then counts for nothing.
 - An up or down swipe on the picture scrolls the page, unless it takes a post or a drop. While one of those is held, no finger scrolls.
 - Letting go of a slider saves what it shows, as a change that Undo takes back, wherever it began and whatever was pressed meanwhile. So once you've let go of everything, the plan on show is the one that's saved, unless it's a friend's that you haven't changed.
@@ -122,6 +123,7 @@ These four proofs take some things on trust, which are only tested: that trying 
 - That a swipe on the picture either holds a handle or scrolls the page.
 - That the plan on show is the one in storage once a drag is let go, with keys pressed in the middle of it.
 - That the keys show what holding a post shows, and for how long.
+- In forced colors, that the words outside the picture and the graphs can be read, and that each key's mark matches its line. With the clipboard refused, that the whole link is in sight and can be selected. A page test can't set up either, so the scripts in test/ drive Chromium themselves.
 - Dragging, touch, keys, interrupted gestures and runs, Undo, links, forged, damaged or full storage, two tabs at once, and a phone's width.
 
 The survey's speed was measured by hand: the largest takes under half a second on a desktop, and the page goes on drawing meanwhile. So was waiting for the network. The tunes' notes are tested, but nothing checks the sound that comes out.

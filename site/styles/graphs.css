@@ -13,6 +13,13 @@
 .key::before { content: ""; display: inline-block; width: 0.8rem; margin-right: 0.3rem; border-top: 3px solid var(--line); vertical-align: middle; }
 .key.earlier::before { border-top: 2px dashed var(--line); }
 
+/* Forced colors leave a graph's lines alone, so they have to leave its key's marks alone too. */
+@media (forced-colors: active) {
+  .key::before { forced-color-adjust: none; }
+  /* A shorter mark has no room for a gap between its dashes. */
+  .key.earlier::before { width: 1rem; }
+}
+
 .plot { display: block; width: 100%; border-radius: 0.4rem; cursor: crosshair; touch-action: pan-y; user-select: none; }
 .plot text { fill: var(--muted-foreground); font-size: 11.5px; }
 .plot .up { text-anchor: end; }

@@ -75,6 +75,12 @@ svg.star.earned { color: var(--gold); fill: var(--gold); opacity: 1; }
 /* A link is one long word. It has a line of its own, so that a triple click selects just the link. */
 .toast { overflow-wrap: anywhere; white-space: pre-line; }
 
+/* The look gives the open tab's words the theme's HighlightText, and its stars have to follow. */
+@media (forced-colors: active) {
+  .masthead [role=tab][aria-selected=true] { background: Highlight; border-color: Highlight; }
+  .masthead [role=tab][aria-selected=true] svg { --gold: currentColor; color: inherit; }
+}
+
 @media (max-width: 75rem) {
   .masthead { flex-wrap: wrap; justify-content: space-between; padding: 0.5rem 0; }
   .masthead [role=tablist] { order: 1; flex-basis: 100%; }
