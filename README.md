@@ -15,7 +15,7 @@ It's a puzzle in HTML and SVG, written in Stet. Stet's pages are experimental, a
 3. Release the brake (R). The graphs show both pulls and the speed, and mark where the piano stalled or hit the buffers. Point at a graph to see where both cars are at that moment.
 4. After a stall or a crash, the foreman proposes the best single change. Switch on Survey to see what every setting of every control would do.
 
-There are six mountains. A delivery earns a star for each goal that it meets, in water, time and cost. The piano plays a tune as fast as it travels, the foreman has a hint if you're stuck, and any railway can be shared as a link. The browser keeps each mountain's plan and its best delivery, and whether the survey is on. The logbook has a mountain's last twelve runs, until you reload.
+There are six mountains. A delivery earns a star for each goal that it meets, in water, time and cost. The piano plays a tune as fast as it travels, the foreman has a hint if you're stuck, and any railway can be shared as a link. The hints are for a mountain's first track, so if you've reshaped it, press "Start over" before you follow one. The browser keeps each mountain's plan and its best delivery, and whether the survey is on. The logbook has a mountain's last twelve runs, until you reload.
 
 ## The survey and the foreman
 
@@ -35,7 +35,7 @@ The survey is off at first, and costs no stars. While it's on, the load, each tr
 - Where that multiple of 10 wouldn't deliver, he keeps the exact liters, since a proposal has to deliver whenever it can.
 - With the survey off, he gives only the control, the direction and the outcome. With it on, he adds the setting and the speed or distance, and offers "Try it". That's an ordinary change, which one Undo takes back.
 - A proposal shows only while the plan on show is the one that ran.
-- While a proposal names a post, that post is marked in the picture with its number, whether the survey is on or off. The mark differs by more than color, can be read on a phone, and hides no handle: it's a yellow square with the number, on a line to the post's knob, which turns yellow too. It stands under the post if there's room, clear of the strips, and goes when the proposal does.
+- While a proposal names a post, that post is marked in the picture with its number, whether the survey is on or off. The mark differs by more than color, can be read on a phone, and hides no handle: it's a yellow square with the number, on a line to the post's knob, which turns yellow too. If there's room, it stands under the post and clear of the strips. It goes when the proposal does.
 - A narrow delivering range is drawn a few pixels wide, so that it can be seen, and its words give it exactly. A post's ranges are listed under the picture.
 - Tabs share the switch. The survey's code is fetched when it's first needed, and if it can't be, the page says that it's waiting for the network, and tries again.
 
@@ -49,7 +49,7 @@ The survey is off at first, and costs no stars. While it's on, the load, each tr
 - Arriving at exactly the marked speed is a crash. Speeds are shown rounded down and times rounded up, just as they're judged.
 - After a stall, the foreman gives both pulls. If their figures are the same, he says that they're too evenly matched.
 - Both graphs mark each trip with its number. The numbers of close trips stand side by side.
-- On a phone, the splashes' labels and the sign at a stall or a crash have type of at least 10 pixels, and hide no handle.
+- On a phone, the splashes' labels and the sign at a stall or a crash have type of at least 10 pixels, and hide no handle. That size is promised on phones only, and in some wider windows the type is a little smaller.
 - However crowded the picture is, it stays, with the sign, the splashes' labels and a post's mark. One that has no room in its usual place takes the nearest room in the whole picture. If there's none, it may cover a strip, and as a last resort anything but a handle.
 - In forced colors, the open mountain's tab has the theme's highlight. The graphs keep their own colors, and each mark in a key looks like its line.
 - A run is shown at least three times faster than life. Changing the plan or the mountain calls it off, and it then counts for nothing.
@@ -59,6 +59,7 @@ The survey is off at first, and costs no stars. While it's on, the load, each tr
 - Holding a post shows where both cars are as the piano passes it, in the picture and the graphs, until the pointer lets go. Reaching a post by Tab, or moving it by an arrow key, shows the same until the focus leaves, the brake is released or the mountain changes. Pointing at a graph, or holding a handle, wins while it lasts.
 - On a post or a graph, an arrow key moves one notch, or ten with Shift. With Alt, Ctrl or Meta it does nothing, and is left to the browser.
 - A link's railway is shown in place of your own, which a reload or Undo brings back. Once you change it, it's saved as yours. Each mountain has its own Undo, until you reload.
+- Undo keeps just the last 1,000 steps, and each repeat of a held arrow key is one.
 - If the browser refuses the clipboard, the link is shown in a notice, to be copied by hand. It wraps to fit, with nothing added to it, and stays until it's closed.
 - A run goes on record only if its plan is your own saved plan for that mountain, however it became so: by a change, by Restore in the logbook, or because a link holds the very plan that you have.
 - A friend's railway still runs, is logged, and shows its verdict and the goals that it meets. If it delivers, the verdict says that it's shared and isn't counted. Once you change it the next run counts, but the earlier one still doesn't. Bests that are already saved stand.
@@ -111,14 +112,14 @@ These four proofs take some things on trust, which are only tested: that trying 
 
 - The motion, against cases worked by hand, and against an exact energy balance that follows every dump. That uses plans generated within each mountain's own limits, which deliver, stall and crash on all six. The same plans check each step's time, and that the pulls explain each change of speed. No generated track lifts a piano with only its own weight in water.
 - On those plans, the rails pass through the posts, and the two cars' distances along them agree to a millimeter. On far rougher tracks, each step's length is right to within 0.5%.
-- Costs. Every mountain begins unsolved and has a three-star plan, and every hint delivers its piano.
+- Costs. Every mountain begins unsolved and has a three-star plan, and every hint delivers its piano from the mountain's first track.
 - What the page shows: the gauges, verdicts, graphs, cars, rope, splashes, stars, tally and logbook are read back and compared with figures that were worked out separately.
 - After every event in the page's tests, the plan fits its mountain, each mountain's own plan is the one that's saved, the cars aren't on another plan's run, and the verdict isn't another mountain's.
 - That surveying changes no plan, Undo, logbook, best or star, that the survey follows the plan on show, and what "Try it" does. The strips and proposals are also compared with a plain model that makes each change and runs it.
 - That strips line up with their sliders and guides, and that the trips' numbers on the graphs are apart.
-- That a splash's label and the sign at the end of a run hide no handle and no other label, and have 10-pixel type in any window from 280 pixels wide. That a label doesn't hide the marked speed.
+- That a splash's label and the sign at the end of a run hide no handle and no other label, and have 10-pixel type on a phone, from 280 pixels wide. That a label doesn't hide the marked speed.
 - That a sign with no room covers a strip before anything else, and never a handle. That uses made-up crowds, since no plan is known to fill the picture.
-- That a post's mark comes and goes with the proposal, leads to that post, has type of at least 10 pixels, and hides no handle, label or sign. That neither the verdict nor the gauges hide it.
+- That a post's mark comes and goes with the proposal, leads to that post, has type of at least 10 pixels on a phone, and hides no handle, label or sign. That neither the verdict nor the gauges hide it.
 - That the trips' drops are apart and in the picture, that their stems lead to their trips, and that each can be picked up, on crowded plans at a desk's width and a phone's. That neither the verdict nor the gauges hide one.
 - That a swipe on the picture either holds a handle or scrolls the page.
 - That the plan on show is the one in storage once a drag is let go, with keys pressed in the middle of it.

@@ -1,5 +1,7 @@
 # Reviews
 
+Nothing below is still open. The vanishing picture, the stuck phone, the cut-off link, forced colors and the unsaved slider are mended. The owner settled the rest with no change to the page, and README.md gives the limits on the labels' type, on Undo and on the hints.
+
 ## 2027-01-08, at 846a12e
 
 Two bugs, both in the picture. None was found in the runs, the survey, the foreman or the saved data. All was seen in the released page, in Chromium, and phones were emulated.

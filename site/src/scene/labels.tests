@@ -41,7 +41,9 @@ test "labels find room in the valley, where the drops fill the space below the r
 
 type WindowWidth = Int where 280 <= it <= 1280
 
-test "in any window, the type is at least 10 pixels high" (width: WindowWidth) {
+test "where the picture fills the window's width, as on a phone, the type is at least 10 pixels" (
+  width: WindowWidth,
+) {
   expect type_size(width) * (width - 32) >= 10 * 1200 and type_size(1280) == 17
 }
 
