@@ -1,5 +1,5 @@
 import test_tabs { becomes_true, css, open_tab, wait }
-import ./helpers { open_mountain, run_with, take_over }
+import ./helpers { open_mountain, run_with, solved_stairs_link, take_over }
 
 with test_tabs
 
@@ -51,7 +51,7 @@ test "the help explains the survey and the round figures" {
 test "the last delivery totals up all the mountains" {
   tab = open_tab("/")
   run_with(tab, 310)
-  take_over(tab, "/?plan=staircase_66_96_191_223_274_327_355_1152_53_318_65_654_73_342")
+  take_over(tab, solved_stairs_link)
   run_with(tab, 1152)
   expect tab.texts(css(".tally")) == ["2 of 6 pianos delivered, for 5 stars"]
   expect tab.texts(css(".splash text")) == ["−318 L", "−654 L", "−180 L"]

@@ -1,7 +1,35 @@
 // Steps that the page's tests share.
 import test_tabs { BrowserTab, css, open_tab, wait }
 
-pub const close_trips_link = "/?plan=staircase_66_96_191_223_274_327_355_1152_60_318_60_654_61_342"
+// Cowbell Meadow with 274 L, on a track that earns three stars.
+pub const friends_link = "/?plan=meadow_13_75_99_144_186_212_261_274"
+
+// Giant's Stairs on its three-star track. `trips` has each trip's place and liters, as a link does.
+pub fn stairs_link(liters: Int, trips: Str) -> Text {
+  "/?plan=staircase_66_96_191_223_274_327_355_{liters}_{trips}"
+}
+
+// The same track with its three-star water, and the trips at these places.
+pub fn three_trips_link(places: [Int]) -> Text {
+  stairs_link(1152, "{places[0]}_318_{places[1]}_654_{places[2]}_342")
+}
+
+pub const solved_stairs_link = three_trips_link([53, 65, 73])
+pub const close_trips_link = three_trips_link([60, 60, 61])
+
+// A plan with no trips, as the browser keeps it. It's written out by hand, so that a change to the
+// saved form fails a test. Those heights are Cowbell Meadow's first.
+pub fn plan_json(liters: Int, heights: Str = "37,75,113,150,188,225,262") -> Text {
+  `{"heights":[H],"liters":L,"trips":[]}`.replace("H", heights).replace("L", "{liters}")
+}
+
+// A saved record that has an entry for just one mountain.
+pub fn record_json(name: Str, entry: Str) -> Text { "\{\"{name}\":{entry}}" }
+
+// Saves a plan as another tab would, but before this tab can hear of it.
+pub fn save_unheard(tab: BrowserTab, name: Str, plan: Str) {
+  tab.store(:local, "drafts", record_json(name, plan), is_heard: false)
+}
 
 // Opens the page, switches the survey on, and gives it the three seconds that it may take.
 pub fn surveyed(address: Str) -> BrowserTab {
@@ -44,6 +72,12 @@ pub fn run_with(tab: BrowserTab, liters: Int) {
 pub fn run_to_end(tab: BrowserTab) {
   tab.click("Release the brake")
   if tab.is_visible("Skip to the end") { tab.click("Skip to the end") }
+}
+
+// Runs the plan on show, and gives the foreman his three seconds.
+pub fn run_for_foreman(tab: BrowserTab) {
+  run_to_end(tab)
+  wait(3s)
 }
 
 pub fn verdict(tab: BrowserTab) -> List<Text> { tab.texts(css(".verdict h2")) }

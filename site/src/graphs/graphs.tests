@@ -1,6 +1,6 @@
 // The figures here come from a separate model of Mirror Lake's first track, which is 97.97 m long.
 import test_tabs { BrowserTab, css, open_tab }
-import ../helpers { begin_drag, enter, open_mountain, run_with }
+import ../helpers { begin_drag, enter, open_mountain, run_with, three_trips_link }
 
 with test_tabs
 
@@ -109,8 +109,7 @@ test "both graphs mark each trip where the tank strikes it, and follow a change"
 test "the numbers of close trips are apart, in the graph, and clear of how the run ended" {
   set_time_limit(120s)
   (places, from_right) = each(([60, 60, 61], "321"), ([1, 1, 1], "321"), ([99, 98, 99], "312"))
-  trips = "{places[0]}_318_{places[1]}_654_{places[2]}_342"
-  tab = open_tab("/?plan=staircase_66_96_191_223_274_327_355_1152_{trips}")
+  tab = open_tab(three_trips_link(places))
   tab.resize(390, 800)
   run_with(tab, 1152)
   for graph in [".pull-graph", ".speed-graph"] {

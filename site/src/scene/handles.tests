@@ -1,7 +1,10 @@
 // On Cowbell Meadow, post 4 begins 15 m up, and is drawn at (545, 410).
 import random
-import test_tabs { BoundingBox, BrowserTab, becomes_true, css, open_blank_tab, open_tab, wait }
-import ../helpers { begin_drag, close_trips_link, open_mountain, post_height, run_to_end, surveyed }
+import test_tabs { BoundingBox, BrowserTab, becomes_true, css, open_blank_tab, open_tab }
+import ../helpers {
+  begin_drag, close_trips_link, open_mountain, post_height, run_for_foreman, run_to_end,
+  solved_stairs_link, surveyed, three_trips_link,
+}
 import ../rules/helpers as plans
 import ../rules/mountain { Mountain }
 import ../rules/plan { Plan }
@@ -101,11 +104,6 @@ test "an arrow with Alt, Ctrl or Meta doesn't move a post" {
   expect post_height(tab, 4) == "16.0 m"
 }
 
-fn open_stairs(places: [Int]) -> BrowserTab {
-  trips = "{places[0]}_318_{places[1]}_654_{places[2]}_342"
-  open_tab("/?plan=staircase_66_96_191_223_274_327_355_1152_{trips}")
-}
-
 fn trip_places(tab: BrowserTab) -> List<Text> {
   List.filled_by(tab.count(css(".trip-row")), i => tab.value("Place of trip {i + 1}"))
 }
@@ -130,7 +128,7 @@ fn expect_whole_drops(tab: BrowserTab) {
 }
 
 test "the drops of close trips are whole, apart and in the picture" {
-  tab = open_stairs(each([60, 60, 61], [1, 1, 1], [99, 99, 99]))
+  tab = open_tab(three_trips_link(each([60, 60, 61], [1, 1, 1], [99, 99, 99])))
   for width in [1280, 360] {
     tab.resize(width, 800)
     expect_whole_drops(tab)
@@ -138,7 +136,7 @@ test "the drops of close trips are whole, apart and in the picture" {
 }
 
 test "a press on one of three close drops changes nothing, and a drag moves that trip alone" {
-  tab = open_stairs([60, 60, 61])
+  tab = open_tab(close_trips_link)
   tab.resize(each(1280, 360), 800)
   middles = drawn(tab, ".trip .knob").map(it => (it.x + it.width / 2.0, it.y + it.height / 2.0))
   for middle in middles {
@@ -231,7 +229,7 @@ test "at any width, nothing that's laid over the picture can hide a drop" {
   set_time_limit(120s)
 
   // This is the tallest verdict, with "Last run", the word on sharing and the tally.
-  tab = open_stairs([53, 65, 73])
+  tab = open_tab(solved_stairs_link)
   run_to_end(tab)
   tab.click("One liter more")
   expect_no_hidden_drop(tab)
@@ -240,8 +238,7 @@ test "at any width, nothing that's laid over the picture can hide a drop" {
 test "nor can a verdict with a long proposal and its button" {
   set_time_limit(120s)
   tab = surveyed("/?plan=knuckle_32_130_168_186_234_190_335_420")
-  run_to_end(tab)
-  wait(3s)
+  run_for_foreman(tab)
   expect tab.is_visible("Try it")
   expect_no_hidden_drop(tab)
 }
@@ -254,8 +251,7 @@ test "the mark leads to the post that's named, can be read on a phone, and hides
   )
   tab = open_tab("/?plan={code}")
   if each(false, true) { tab.click(css("#survey")) }
-  run_to_end(tab)
-  wait(3s)
+  run_for_foreman(tab)
   expect tab.texts(css(".post-mark text")) == [number]
   expect tab.attribute(css(".post.named"), "aria-label") == "Post {number}"
   for width in [1280, 390, 280] {
@@ -276,8 +272,7 @@ test "neither the verdict nor the gauges hide a post's mark" {
 
   // This verdict has a long proposal and its button.
   tab = surveyed("/?plan=knuckle_32_130_168_186_234_286_335_420")
-  run_to_end(tab)
-  wait(3s)
+  run_for_foreman(tab)
   expect tab.is_visible("Try it")
   for width in [705, 816, 993, 1148] {
     tab.resize(width, 800)

@@ -1,12 +1,13 @@
 import random
 import test_tabs { BrowserTab, css, open_tab, wait }
-import ../helpers { close_trips_link, gauges, run_to_end, run_with, surveyed, verdict }
+import ../helpers {
+  close_trips_link, gauges, run_for_foreman, run_with, stairs_link, surveyed, verdict,
+}
 
 with test_tabs
 
-// Runs Giant's Stairs with 1300 L. `trips` has each trip's place and liters, as a link does.
 fn run_stairs(trips: Str) -> BrowserTab {
-  tab = open_tab("/?plan=staircase_66_96_191_223_274_327_355_1300_{trips}")
+  tab = open_tab(stairs_link(1300, trips))
   run_with(tab, 1300)
   tab
 }
@@ -106,8 +107,7 @@ test "the picture stays when labels and strips crowd the summit on a phone" {
   )
   tab = surveyed("/?plan=staircase_{code}")
   tab.resize(width, 800)
-  run_to_end(tab)
-  wait(3s)
+  run_for_foreman(tab)
   expect verdict(tab) == ["Hit the buffers at {speed} m/s"]
   if width == 360 { expect tab.has_text(css(".remedy"), "at trip 3: 1011 L") }
   expect_whole_crash(tab, label)

@@ -1,5 +1,8 @@
 import test_tabs { BrowserTab, css, open_blank_tab, open_tab, wait }
-import ../helpers { enter, open_mountain, post_height, run_with, take_over }
+import ../helpers {
+  enter, friends_link, open_mountain, plan_json, post_height, record_json, run_with,
+  solved_stairs_link, take_over,
+}
 import ../rules/plan { solution }
 
 with test_tabs
@@ -57,11 +60,11 @@ test "two tabs that play at once keep each other's stars" {
 
 test "a saved plan that's damaged, or too big for its tank, is passed over" {
   tab = open_blank_tab()
-  too_big = `{"meadow":{"heights":[37,75,113,150,188,225,262],"liters":501,"trips":[]}}`
+  too_big = record_json("meadow", plan_json(501))
   tab.store(:local, "drafts", each("[oops", too_big))
   tab.visit("/")
   expect tab.value("Liters in the tank") == "200"
-  tab.store(:local, "drafts", too_big.replace("501", "500"))
+  tab.store(:local, "drafts", record_json("meadow", plan_json(500)))
   tab.reload()
   expect tab.value("Liters in the tank") == "500"
 }
@@ -70,9 +73,8 @@ test "a saved plan that's damaged, or too big for its tank, is passed over" {
 // 200 L never moves the cars, 310 L earns two stars, 400 L crashes, and 501 L is too much to hold.
 fn open_with_best(liters: Int, stars: Int) -> BrowserTab {
   tab = open_blank_tab()
-  best =
-    `{"meadow":{"plan":{"heights":[37,75,113,150,188,225,262],"liters":L,"trips":[]},"stars":S}}`
-  tab.store(:local, "bests", best.replace("L", "{liters}").replace("S", "{stars}"))
+  best = `{"plan":P,"stars":S}`.replace("P", plan_json(liters)).replace("S", "{stars}")
+  tab.store(:local, "bests", record_json("meadow", best))
 
   // With no sound, these tests don't need a real browser.
   tab.store(:local, "muted", "true")
@@ -93,7 +95,7 @@ test "a saved best that doesn't deliver isn't shown, and doesn't keep out a real
 test "a saved best has the stars that its plan earns, and can be beaten" {
   tab = open_with_best(310, each(0, 2, 3, 99))
   expect tab.name_of(css("[aria-selected=true] .stars")) == "2 of 3 stars"
-  take_over(tab, "/?plan=meadow_13_75_99_144_186_212_261_274")
+  take_over(tab, friends_link)
   run_with(tab, 274)
   expect stars_shown(tab) == 3 and tab.is_disabled("Go back to my best plan")
 }
@@ -104,7 +106,7 @@ test "the final tally counts only what the saved plans earn" {
     (310, "2 of 6 pianos delivered, for 5 stars"),
   )
   tab = open_with_best(liters, 99)
-  take_over(tab, "/?plan=staircase_66_96_191_223_274_327_355_1152_53_318_65_654_73_342")
+  take_over(tab, solved_stairs_link)
   run_with(tab, 1152)
   expect tab.texts(css(".tally")) == [tally]
 }
@@ -113,7 +115,7 @@ test "a delivery with fewer stars leaves the best plan, and one with as many rep
   tab = open_with_best(310, 2)
   run_with(tab, 311)
   expect tab.is_disabled("Go back to my best plan")
-  take_over(tab, "/?plan=meadow_13_75_99_144_186_212_261_274")
+  take_over(tab, friends_link)
   run_with(tab, 274)
   tab.click("Start over")
   run_with(tab, 310)
@@ -130,7 +132,7 @@ test "the game can still be played when nothing can be saved" {
 
 test "one unreadable entry doesn't cost the other mountains their plans and stars" {
   tab = open_blank_tab()
-  plan = `{"heights":[37,75,113,150,188,225,262],"liters":310,"trips":[]}`
+  plan = plan_json(310)
   deliveries = `{"meadow":{"plan":P,"stars":2},"gorge":{"plan":P,"stars":-1}}`
   tab.store(:local, "bests", deliveries.replace("P", plan))
   tab.store(:local, "drafts", `{"meadow":P,"gorge":{"liters":1}}`.replace("P", plan))

@@ -1,7 +1,7 @@
 import random
 import test_tabs { BrowserTab, css, open_tab }
 import ../helpers {
-  enter, open_mountain, post_height, run_to_end, run_with, stars_on_record, verdict,
+  enter, friends_link, open_mountain, post_height, run_to_end, run_with, stars_on_record, verdict,
 }
 
 with test_tabs
@@ -22,7 +22,7 @@ test "a friend opens the very plan that was copied" {
 test "a shared plan can be run and undone, and a reload doesn't bring it back" {
   tab = open_tab("/")
   enter(tab, "Liters in the tank", "123")
-  tab.visit("/?plan=meadow_13_75_99_144_186_212_261_274")
+  tab.visit(friends_link)
   tab.click("Release the brake")
   tab.click("Skip to the end")
   expect tab.texts(css(".goals .met b")) == ["274 L", "25.8 s", "684 fr"]
@@ -40,7 +40,7 @@ test "a damaged link says so, and leaves the plan alone" {
 test "looking at a friend's railway doesn't cost the player their own" {
   tab = open_tab("/")
   enter(tab, "Liters in the tank", "123")
-  tab.visit("/?plan=meadow_13_75_99_144_186_212_261_274")
+  tab.visit(friends_link)
   tab.reload()
   expect tab.value("Liters in the tank") == "123"
 }
@@ -48,7 +48,7 @@ test "looking at a friend's railway doesn't cost the player their own" {
 test "Undo still brings back the player's own railway after a look at another mountain" {
   tab = open_tab("/")
   enter(tab, "Liters in the tank", "123")
-  tab.visit("/?plan=meadow_13_75_99_144_186_212_261_274")
+  tab.visit(friends_link)
   tab.click("One liter more")
   for title in ["Mirror Lake", "Cowbell Meadow"] { open_mountain(tab, title) }
   for _ in 0..2 { tab.press("ctrl+z") }
@@ -57,7 +57,7 @@ test "Undo still brings back the player's own railway after a look at another mo
 
 test "a friend's railway stays in its tab while the player works on their own in another" {
   own = open_tab("/")
-  shared = open_tab("/?plan=meadow_13_75_99_144_186_212_261_274")
+  shared = open_tab(friends_link)
   own.click("One liter more")
   expect own.value("Liters in the tank") == "201" and shared.value("Liters in the tank") == "274"
   shared.click("Undo")
@@ -66,14 +66,12 @@ test "a friend's railway stays in its tab while the player works on their own in
 
 test "a change to a friend's railway is saved, and undoing it saves the player's own again" {
   (key, kept) = each(("tab", "275"), ("ctrl+z", "200"))
-  tab = open_tab("/?plan=meadow_13_75_99_144_186_212_261_274")
+  tab = open_tab(friends_link)
   tab.click("One liter more")
   tab.press(key)
   tab.reload()
   expect tab.value("Liters in the tank") == kept
 }
-
-const friends_link = "/?plan=meadow_13_75_99_144_186_212_261_274"
 
 fn is_said_to_be_shared(tab: BrowserTab) -> Bool {
   tab.has_text(css(".verdict"), "A shared railway, so this run isn't counted.")

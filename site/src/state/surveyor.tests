@@ -1,7 +1,7 @@
 import test_tabs { BrowserTab, css, open_tab, wait }
 import ../helpers {
-  close_trips_link, enter, open_mountain, post_height, run_to_end, run_with, stars_on_record,
-  surveyed, verdict,
+  close_trips_link, enter, open_mountain, plan_json, post_height, run_for_foreman, run_to_end,
+  run_with, save_unheard, stars_on_record, surveyed, verdict,
 }
 
 with test_tabs
@@ -10,10 +10,9 @@ fn remedy(tab: BrowserTab) -> List<Text> { tab.texts(css(".remedy p")) }
 
 fn marks(tab: BrowserTab) -> List<Text> { tab.texts(css(".post-mark")) }
 
-// Runs the plan on show, and gives the foreman his three seconds.
+// Runs the plan on show, and gives the headline and what the foreman proposes.
 fn run_and_ask(tab: BrowserTab) -> List<Text> {
-  run_to_end(tab)
-  wait(3s)
+  run_for_foreman(tab)
   verdict(tab) + remedy(tab)
 }
 
@@ -205,9 +204,8 @@ test "a plan that's changed while the foreman thinks gets no proposal until it's
 test "Try it never overwrites a save of another tab's that this one hasn't heard of" {
   set_time_limit(120s)
   tab = surveyed("/")
-  _ = run_and_ask(tab)
-  saved_plan = `{"meadow":{"heights":[37,75,113,160,188,225,262],"liters":123,"trips":[]}}`
-  tab.store(:local, "drafts", saved_plan, is_heard: false)
+  run_for_foreman(tab)
+  save_unheard(tab, "meadow", plan_json(123, heights: "37,75,113,160,188,225,262"))
   tab.click("Try it")
   expect tab.value("Liters in the tank") == "123" and post_height(tab, 4) == "16.0 m"
 }
@@ -217,7 +215,7 @@ test "on a phone, the picture stays still as a proposal comes and goes" {
   tab = surveyed("/?plan=knuckle_32_130_168_186_234_190_335_{each(420, 800)}")
   tab.resize(each(320, 360, 390), 800)
   top = tab.bounding_box(css(".scene")).y
-  _ = run_and_ask(tab)
+  run_for_foreman(tab)
   expect tab.bounding_box(css(".scene")).y - tab.bounding_box(css(".page")).y == top
   tab.click("Try it")
   expect tab.bounding_box(css(".scene")).y - tab.bounding_box(css(".page")).y == top

@@ -1,7 +1,7 @@
 import json
 import random
 import test_tabs { BrowserTab, css, open_tab, wait }
-import ../helpers { enter, open_mountain, post_height, verdict }
+import ../helpers { enter, open_mountain, plan_json, post_height, save_unheard, verdict }
 import ../rules/plan_code
 
 with test_tabs
@@ -100,10 +100,14 @@ const draggables: List<Text> = [
   "[aria-label='Size of trip 1']",
 ]
 
+fn middle_on_page(tab: BrowserTab, selector: Str) -> (F64, F64) {
+  (box, page) = (tab.bounding_box(css(selector)), tab.bounding_box(css(".page")))
+  (box.x + box.width / 2.0 - page.x, box.y + box.height / 2.0 - page.y)
+}
+
 // Touches the middle of something, and moves up and to the right without letting go.
 fn begin_touch(tab: BrowserTab, selector: Str) {
-  (box, page) = (tab.bounding_box(css(selector)), tab.bounding_box(css(".page")))
-  (x, y) = (box.x + box.width / 2.0 - page.x, box.y + box.height / 2.0 - page.y)
+  (x, y) = middle_on_page(tab, selector)
   tab.finger_down(css(".page"), x, y)
   tab.finger_move(css(".page"), x + 20.0, y)
   tab.finger_move(css(".page"), x + 40.0, y - 5.0)
@@ -131,8 +135,7 @@ test "every drag is saved if it's let go, and taken back if it's called off" {
 
 // Drags something from its middle and back again, and presses a key at the far end.
 fn drag_out_and_back(tab: BrowserTab, selector: Str, key: Str, is_finger: Bool) {
-  (box, page) = (tab.bounding_box(css(selector)), tab.bounding_box(css(".page")))
-  (x, y) = (box.x + box.width / 2.0 - page.x, box.y + box.height / 2.0 - page.y)
+  (x, y) = middle_on_page(tab, selector)
   if is_finger {
     begin_touch(tab, selector)
     tab.press(key)
@@ -180,8 +183,7 @@ test "of a typed number and a touch on any slider, the later wins and neither is
 
 test "a tab that missed another's save takes it up at its own next change" {
   tab = open_tab("/")
-  lake = `{"lake":{"heights":[12,28,52,88,144,218,302],"liters":123,"trips":[]}}`
-  tab.store(:local, "drafts", lake, is_heard: false)
+  save_unheard(tab, "lake", plan_json(123, heights: "12,28,52,88,144,218,302"))
   tab.click("One liter more")
   expect tab.value("Liters in the tank") == "201" and tab.is_enabled("Undo")
   open_mountain(tab, "Mirror Lake")
@@ -193,8 +195,7 @@ test "a run doesn't count if its plan was saved over, though its tab missed that
   tab.click("Turn the sound off")
   enter(tab, "Liters in the tank", "310")
   tab.click("Release the brake")
-  meadow = `{"meadow":{"heights":[37,75,113,150,188,225,262],"liters":123,"trips":[]}}`
-  tab.store(:local, "drafts", meadow, is_heard: false)
+  save_unheard(tab, "meadow", plan_json(123))
   tab.click("Skip to the end")
   expect verdict(tab) == [] and tab.count(css(".tick")) == 0
   expect tab.value("Liters in the tank") == "123"
