@@ -9,6 +9,7 @@ import ../rules/helpers as plans
 import ../rules/mountain { Mountain }
 import ../rules/plan { Plan }
 import ../rules/plan_code
+import ./boxes { drawn, expect_in_the_clear, joins, middle_of, type_pixels }
 import ./labels
 import ../rules/attempt { Attempt }
 
@@ -108,23 +109,9 @@ fn trip_places(tab: BrowserTab) -> List<Text> {
   List.filled_by(tab.count(css(".trip-row")), i => tab.value("Place of trip {i + 1}"))
 }
 
-// Where each match is, in the picture's own units.
-fn drawn(tab: BrowserTab, selector: Str) -> List<BoundingBox> {
-  picture = tab.bounding_box(css(".scene"))
-  scale = 1200.0 / picture.width
-  tab.bounding_boxes(css(selector)).map(it => {
-    (x, y) = ((it.x - picture.x) * scale, (it.y - picture.y) * scale)
-    BoundingBox { x, y, width: it.width * scale, height: it.height * scale }
-  })
-}
-
 fn expect_whole_drops(tab: BrowserTab) {
-  boxes = drawn(tab, ".trip .knob")
-  expect boxes.size == tab.count(css(".trip-row"))
-  for i, box in boxes {
-    expect not boxes[..i].any(other => other.overlaps(box))
-    expect 0.0 <= box.x <= 1200.0 - box.width and 0.0 <= box.y <= 640.0 - box.height
-  }
+  expect drawn(tab, ".trip .knob").size == tab.count(css(".trip-row"))
+  expect_in_the_clear(tab, ".trip .knob")
 }
 
 test "the drops of close trips are whole, apart and in the picture" {
@@ -138,7 +125,7 @@ test "the drops of close trips are whole, apart and in the picture" {
 test "a press on one of three close drops changes nothing, and a drag moves that trip alone" {
   tab = open_tab(close_trips_link)
   tab.resize(each(1280, 360), 800)
-  middles = drawn(tab, ".trip .knob").map(it => (it.x + it.width / 2.0, it.y + it.height / 2.0))
+  middles = drawn(tab, ".trip .knob").map(middle_of).map(it => (it.x, it.y))
   for middle in middles {
     begin_drag(tab, middle, middle)
     tab.pointer_up()
@@ -148,14 +135,6 @@ test "a press on one of three close drops changes nothing, and a drag moves that
   begin_drag(tab, middles[0], (middles[0].0 + 97.0, middles[0].1))
   tab.pointer_up()
   expect trip_places(tab) == ["50", "60", "61"]
-}
-
-// Whether this is the box of a line between two spots, give or take the line's own width.
-fn joins(box: BoundingBox, from: Spot, to: Spot) -> Bool {
-  box.x.is_near(min(from.x, to.x), 2.0)
-    and box.y.is_near(min(from.y, to.y), 2.0)
-    and (box.x + box.width).is_near(max(from.x, to.x), 2.0)
-    and (box.y + box.height).is_near(max(from.y, to.y), 2.0)
 }
 
 // The tip, the sides and the foot of a drop, as shares of its box.
@@ -256,12 +235,10 @@ test "the mark leads to the post that's named, can be read on a phone, and hides
   expect tab.attribute(css(".post.named"), "aria-label") == "Post {number}"
   for width in [1280, 390, 280] {
     tab.resize(width, 800)
-    size = tab.attribute(css(".post-mark text"), "font-size")?.to_float() else 0.0
-    expect size * tab.bounding_box(css(".scene")).width / 1200.0 >= 10.0
+    expect type_pixels(tab, css(".post-mark text")) >= 10.0
 
     mark = drawn(tab, ".post-mark rect")[0]
-    middle = Spot { x: mark.x + mark.width / 2.0, y: mark.y + mark.height / 2.0 }
-    expect joins(drawn(tab, ".post-mark .tie")[0], middle, top)
+    expect joins(drawn(tab, ".post-mark .tie")[0], middle_of(mark), top)
     others = drawn(tab, ".knob, .backing, .end-flag rect, .named text, .caption, .gauges")
     expect not others.any(it => it.overlaps(mark))
   }
@@ -363,8 +340,7 @@ test "a swipe either holds a handle or scrolls the page, wherever in the picture
   tab.resize(width, height)
   picture = tab.bounding_box(css(".scene"))
   (pixel, top) = (1200.0 / picture.width, scrolled(tab))
-  handles =
-    drawn(tab, ".halo").map(it => Spot { x: it.x + it.width / 2.0, y: it.y + it.height / 2.0 })
+  handles = drawn(tab, ".halo").map(middle_of)
 
   // Every other swipe begins near a handle, which a finger takes from up to 28 pixels away.
   var rng = random.new(u32(width)), taken = 0

@@ -1,5 +1,6 @@
-import test_tabs { BoundingBox, BrowserTab, css, wait }
+import test_tabs { BrowserTab, css, wait }
 import ../helpers { begin_drag, open_mountain, surveyed }
+import ./boxes { middle_of }
 
 with test_tabs
 
@@ -42,8 +43,6 @@ test "no post delivers on the meadow's first plan, and on Granite Knuckle's ever
   expect tab.count(css(".post-strip, .post-ranges")) == 0
 }
 
-fn middle_y(box: BoundingBox) -> F64 { box.y + box.height / 2.0 }
-
 test "a strip is level with its guide and clear of its knob, and a narrow range shows" {
   // Post 1 is in the middle of its range from 5.6 m to 5.8 m.
   tab = surveyed("/?plan=gorge_57_80_130_140_230_260_300_440")
@@ -51,12 +50,12 @@ test "a strip is level with its guide and clear of its knob, and a narrow range 
   (guides, strips) = (tab.bounding_boxes(css(".travel")), tab.bounding_boxes(css(".backing")))
   knobs = tab.bounding_boxes(css(".post .knob"))
   for i, guide in guides {
-    expect middle_y(strips[i]).is_near(middle_y(guide), 0.5)
+    expect middle_of(strips[i]).y.is_near(middle_of(guide).y, 0.5)
     expect strips[i].height.is_near(guide.height, 6.0) and not strips[i].overlaps(knobs[i])
   }
 
   mark = tab.bounding_boxes(css(".post-strip .delivered"))[1]
   pointer = tab.bounding_boxes(css(".post-strip .pointer"))[1]
-  expect middle_y(mark).is_near(middle_y(knobs[0]), 0.5)
-  expect middle_y(pointer).is_near(middle_y(knobs[0]), 0.5) and pointer.height >= 6.0
+  expect middle_of(mark).y.is_near(middle_of(knobs[0]).y, 0.5)
+  expect middle_of(pointer).y.is_near(middle_of(knobs[0]).y, 0.5) and pointer.height >= 6.0
 }

@@ -1,8 +1,10 @@
+// The splashes' labels and the sign at the end of a run, as the page draws them.
 import random
 import test_tabs { BrowserTab, css, open_tab, wait }
 import ../helpers {
   close_trips_link, gauges, run_for_foreman, run_with, stairs_link, surveyed, verdict,
 }
+import ./boxes { drawn, expect_in_the_clear, type_pixels }
 
 with test_tabs
 
@@ -28,7 +30,7 @@ test "a splash is drawn at its trip, and a trip beyond the stall makes none" {
   tab = run_stairs("5_1200_95_100")
   expect splash_labels(tab) == ["−1200 L"] and gauges(tab)[4..] == ["100 L", "1200 L"]
 
-  // A trip's badge hangs 46 below the rails.
+  // A trip's drop hangs 46 below the rails.
   expect tab.attribute(css(".trip.struck"), "transform") == "translate(943.5 212.8)"
   expect tab.attribute(css(".splash"), "transform") == "translate(943.5 166.8)"
 }
@@ -47,17 +49,13 @@ test "wherever the trips stand, each label is in the picture and hides no other 
   tab = run_stairs("{places[0]}_10_{places[1]}_100_{places[2]}_1100")
   for width in [1280, 720, 360] {
     tab.resize(width, 800)
-    picture = tab.bounding_box(css(".scene"))
-    labels = tab.bounding_boxes(css(".splash text"))
-    figures = tab.bounding_boxes(css(".knob, .speed-sign circle, .gauges"))
-    expect labels.size == 3
-    for i, label in labels {
-      expect not (figures + labels[..i]).any(other => other.overlaps(label))
-      expect picture.x <= label.x and label.x + label.width <= picture.x + picture.width
-      expect picture.y <= label.y and label.y + label.height <= picture.y + picture.height
-    }
+    expect drawn(tab, ".splash text").size == 3
+    expect_in_the_clear(tab, ".splash text", others: ".knob, .speed-sign circle, .gauges")
   }
 }
+
+const signs_and_labels = ".end-flag rect, .splash text"
+const handles_and_figures = ".knob, .backing, .speed-sign circle"
 
 test "on a phone, the labels and the sign have 10-pixel type, and hide no handle or strip" {
   set_time_limit(120s)
@@ -69,18 +67,12 @@ test "on a phone, the labels and the sign have 10-pixel type, and hide no handle
   expect tab.texts(css(".end-flag text, .splash text")).join(" ") == words.join(" ")
   for width in [740, 390, 320] {
     tab.resize(width, 800)
-    picture = tab.bounding_box(css(".scene"))
     for word in words {
-      size = tab.attribute(css(".scene text", text: word), "font-size")?.to_float() else 0.0
-      expect size * picture.width / 1200.0 >= 10.0
+      expect type_pixels(tab, css(".scene text", text: word)) >= 10.0
     }
 
-    signs = tab.bounding_boxes(css(".end-flag rect, .splash text"))
-    figures = tab.bounding_boxes(css(".knob, .backing, .speed-sign circle"))
-    for i, sign in signs {
-      expect not (figures + signs[..i]).any(other => other.overlaps(sign))
-      expect picture.y <= sign.y and sign.height >= 10.0
-    }
+    expect tab.bounding_boxes(css(signs_and_labels)).all(it => it.height >= 10.0)
+    expect_in_the_clear(tab, signs_and_labels, others: handles_and_figures)
   }
 }
 
@@ -88,14 +80,7 @@ fn expect_whole_crash(tab: BrowserTab, label: Str) {
   expect tab.texts(css(".end-flag text, .splash text")) == ["Crash!", label, label, label]
   expect tab.count(css(".post .knob")) == 7 and tab.count(css(".trip .knob")) == 3
   expect not tab.has_text(css("body"), "Something went wrong")
-  picture = tab.bounding_box(css(".scene"))
-  signs = tab.bounding_boxes(css(".end-flag rect, .splash text"))
-  figures = tab.bounding_boxes(css(".knob, .backing, .speed-sign circle"))
-  for i, sign in signs {
-    expect not (figures + signs[..i]).any(other => other.overlaps(sign))
-    expect picture.x <= sign.x and sign.x + sign.width <= picture.x + picture.width
-    expect picture.y <= sign.y and sign.y + sign.height <= picture.y + picture.height
-  }
+  expect_in_the_clear(tab, signs_and_labels, others: handles_and_figures)
 }
 
 test "the picture stays when labels and strips crowd the summit on a phone" {
