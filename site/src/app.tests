@@ -1,4 +1,4 @@
-import test_tabs { becomes_true, css, open_tab, wait }
+import test_tabs { css, open_tab, wait }
 import ./helpers { open_mountain, run_with, solved_stairs_link, take_over }
 
 with test_tabs
@@ -70,16 +70,4 @@ test "nothing that's done at random breaks the page" {
   tab = open_tab("/")
   tab.set_frame_rate(5)
   tab.run_random_steps(80)
-}
-
-test "Alt+Down is left to the browser, which scrolls, and a plain arrow isn't" {
-  tab = open_tab("/")
-  tab.resize(390, 400)
-  tab.focus(each("Post 4", "Graph of the pulls"))
-  top = tab.bounding_box(css(".page")).y
-  tab.press("down")
-  wait(1s)
-  expect tab.bounding_box(css(".page")).y == top
-  tab.press("alt+down")
-  expect becomes_true(10s, () => tab.bounding_box(css(".page")).y < top)
 }

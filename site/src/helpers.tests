@@ -4,6 +4,9 @@ import test_tabs { BrowserTab, css, open_tab, wait }
 // Cowbell Meadow with 274 L, on a track that earns three stars.
 pub const friends_link = "/?plan=meadow_13_75_99_144_186_212_261_274"
 
+// Granite Knuckle's first plan, after which the foreman names Post 6.
+pub const knuckle_link = "/?plan=knuckle_32_130_168_186_234_286_335_420"
+
 // Giant's Stairs on its three-star track. `trips` has each trip's place and liters, as a link does.
 pub fn stairs_link(liters: Int, trips: Str) -> Text {
   "/?plan=staircase_66_96_191_223_274_327_355_{liters}_{trips}"
@@ -82,6 +85,10 @@ pub fn run_for_foreman(tab: BrowserTab) {
 
 pub fn verdict(tab: BrowserTab) -> List<Text> { tab.texts(css(".verdict h2")) }
 
+pub fn remedy(tab: BrowserTab) -> List<Text> { tab.texts(css(".remedy p")) }
+
+pub fn marks(tab: BrowserTab) -> List<Text> { tab.texts(css(".post-mark")) }
+
 pub fn gauges(tab: BrowserTab) -> List<Text> { tab.texts(css(".gauges dd")) }
 
 // The stars on the open mountain's tab, or none if it has no tick.
@@ -90,4 +97,13 @@ pub fn stars_on_record(tab: BrowserTab) -> Int? {
   if tab.count(css("[aria-selected=true] .tick")) == 1 { return stars }
   expect stars == 0
   none
+}
+
+// Mirror Lake's first track with 500 L, and a trip that dumps 70 L halfway.
+pub fn lake_with_trip() -> BrowserTab {
+  tab = open_tab("/")
+  open_mountain(tab, "Mirror Lake")
+  tab.click("Add a trip")
+  enter(tab, "Liters in the tank", "500")
+  tab
 }

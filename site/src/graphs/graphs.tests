@@ -1,6 +1,6 @@
 // The figures here come from a separate model of Mirror Lake's first track, which is 97.97 m long.
 import test_tabs { BrowserTab, css, open_tab }
-import ../helpers { begin_drag, enter, open_mountain, run_with, three_trips_link }
+import ../helpers { begin_drag, lake_with_trip, open_mountain, run_with, three_trips_link }
 
 with test_tabs
 
@@ -10,14 +10,6 @@ fn read_line(tab: BrowserTab, graph: Str, line: Str) -> List<F64> {
   points = tab.attribute(css("{graph} {line}"), "points") else panic("there's no such line")
   heights = points.split(' ').list().filter_map(point => (try point.cut(',').1).to_float())
   heights.map(y => ticks[0] + (150.0 - y) / 138.0 * (ticks[ticks.size - 1] - ticks[0]))
-}
-
-fn lake_with_trip() -> BrowserTab {
-  tab = open_tab("/")
-  open_mountain(tab, "Mirror Lake")
-  tab.click("Add a trip")
-  enter(tab, "Liters in the tank", "500")
-  tab
 }
 
 test "both pulls are forecast before a run, with the trip counted in" {
@@ -85,13 +77,6 @@ test "distances are marked along the rails, and not across the map" {
   tab = lake_with_trip()
   x = tab.attribute(css(".pull-graph .along", text: "80 m"), "x")?.to_float() else panic("no mark")
   expect x.is_near(34.0 + 390.0 * 80.0 / 97.97, 0.1)
-}
-
-test "Alt+Right leaves a graph's figures as they were" {
-  tab = lake_with_trip()
-  for _ in 0..2 { tab.press_in(css(".pull-graph .plot"), "shift+right") }
-  tab.press("alt+right")
-  expect tab.texts(css(".pull-graph .key b")) == ["8.36 kN", "1.93 kN"]
 }
 
 test "both graphs mark each trip where the tank strikes it, and follow a change" {

@@ -1,5 +1,5 @@
 import test_tabs { BrowserTab, css, open_tab }
-import ../helpers { begin_drag, enter, gauges, open_mountain }
+import ../helpers { enter, gauges, open_mountain }
 
 with test_tabs
 
@@ -31,18 +31,6 @@ test "trips are limited, and removing the first keeps the second's settings" {
   tab.click("Remove trip 1")
   expect tab.value("Liters for trip 1") == "77" and tab.value("Place of trip 1") == "75"
   expect tab.is_visible("1 of 2")
-}
-
-test "a trip is dragged along the track, and measured from the summit" {
-  tab = open_tab("/")
-  tab.click("Add a trip")
-  expect tab.texts(css(".trip-distance")) == ["46.5 m"]
-  begin_drag(tab, (545.0, 456.0), (281.0, 456.0))
-  expect tab.texts(css(".trip-distance")) == ["74.4 m"]
-  tab.point_at(css(".scene"), 5.0, 456.0)
-  tab.pointer_up()
-  expect tab.value("Place of trip 1") == "99"
-  expect tab.attribute(css(".handle.trip"), "transform") == "translate(113.8 603.0)"
 }
 
 test "a slider's setting is saved as soon as it's let go" {

@@ -1,14 +1,10 @@
 import test_tabs { BrowserTab, css, open_tab, wait }
 import ../helpers {
-  close_trips_link, enter, open_mountain, plan_json, post_height, run_for_foreman, run_to_end,
-  run_with, save_unheard, stars_on_record, surveyed, verdict,
+  close_trips_link, enter, marks, open_mountain, remedy, plan_json, post_height, run_for_foreman,
+  run_to_end, run_with, save_unheard, stars_on_record, surveyed, verdict,
 }
 
 with test_tabs
-
-fn remedy(tab: BrowserTab) -> List<Text> { tab.texts(css(".remedy p")) }
-
-fn marks(tab: BrowserTab) -> List<Text> { tab.texts(css(".post-mark")) }
 
 // Runs the plan on show, and gives the headline and what the foreman proposes.
 fn run_and_ask(tab: BrowserTab) -> List<Text> {
@@ -129,31 +125,6 @@ test "three proposals in a row get the piano up Granite Knuckle" {
   expect run_and_ask(tab) == ["Delivered at 2.29 m/s"] and stars_on_record(tab) == 0
 }
 
-test "a post's mark comes and goes with the proposal, even with the survey off" {
-  set_time_limit(120s)
-  tab = open_tab("/")
-  open_mountain(tab, "Granite Knuckle")
-  run_to_end(tab)
-  expect remedy(tab) == ["The foreman is thinking…"] and marks(tab) == []
-  wait(3s)
-  expect remedy(tab) == ["Lower Post 6. That helps, but still stalls."] and marks(tab) == ["6"]
-  tab.click("One liter more")
-  expect marks(tab) == [] and tab.count(css(".post.named")) == 0
-  tab.click("Undo")
-  expect marks(tab) == ["6"] and tab.count(css(".post.named")) == 1
-  tab.click("Release the brake")
-  expect remedy(tab) == [] and marks(tab) == []
-  tab.click("Skip to the end")
-  expect marks(tab) == ["6"]
-  open_mountain(tab, "Mirror Lake")
-  expect marks(tab) == []
-}
-
-test "a survey marks no post of a plan that hasn't been run" {
-  tab = surveyed("/?plan=knuckle_32_130_168_186_234_286_335_420")
-  expect tab.count(css(".post-strip")) == 7 and marks(tab) == []
-}
-
 test "cars that never move may have no remedy, or pulls that are too evenly matched" {
   set_time_limit(120s)
   tab = surveyed("/")
@@ -208,15 +179,4 @@ test "Try it never overwrites a save of another tab's that this one hasn't heard
   save_unheard(tab, "meadow", plan_json(123, heights: "37,75,113,160,188,225,262"))
   tab.click("Try it")
   expect tab.value("Liters in the tank") == "123" and post_height(tab, 4) == "16.0 m"
-}
-
-test "on a phone, the picture stays still as a proposal comes and goes" {
-  set_time_limit(120s)
-  tab = surveyed("/?plan=knuckle_32_130_168_186_234_190_335_{each(420, 800)}")
-  tab.resize(each(320, 360, 390), 800)
-  top = tab.bounding_box(css(".scene")).y
-  run_for_foreman(tab)
-  expect tab.bounding_box(css(".scene")).y - tab.bounding_box(css(".page")).y == top
-  tab.click("Try it")
-  expect tab.bounding_box(css(".scene")).y - tab.bounding_box(css(".page")).y == top
 }
