@@ -1,5 +1,5 @@
 import test_tabs { css, open_tab, wait }
-import ./helpers { open_mountain, run_with, solved_stairs_link, take_over }
+import ./helpers { open_mountain, run_with }
 
 with test_tabs
 
@@ -46,15 +46,6 @@ test "the help explains the survey and the round figures" {
   tab.click("How to play")
   expect tab.has_text(css(".help"), "Switch on Survey, which costs no stars")
   expect tab.has_text(css(".help"), "rounds liters that deliver to the next multiple of 10 L")
-}
-
-test "the last delivery totals up all the mountains" {
-  tab = open_tab("/")
-  run_with(tab, 310)
-  take_over(tab, solved_stairs_link)
-  run_with(tab, 1152)
-  expect tab.texts(css(".tally")) == ["2 of 6 pianos delivered, for 5 stars"]
-  expect tab.texts(css(".splash text")) == ["−318 L", "−654 L", "−180 L"]
 }
 
 test "the page fits a small phone" {

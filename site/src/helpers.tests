@@ -91,6 +91,9 @@ pub fn marks(tab: BrowserTab) -> List<Text> { tab.texts(css(".post-mark")) }
 
 pub fn gauges(tab: BrowserTab) -> List<Text> { tab.texts(css(".gauges dd")) }
 
+// The stars on all the mountains' tabs.
+pub fn stars_shown(tab: BrowserTab) -> Int { tab.count(css("[role=tab] .star.earned")) }
+
 // The stars on the open mountain's tab, or none if it has no tick.
 pub fn stars_on_record(tab: BrowserTab) -> Int? {
   stars = tab.count(css("[aria-selected=true] .star.earned"))

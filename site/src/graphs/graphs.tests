@@ -1,6 +1,6 @@
 // The figures here come from a separate model of Mirror Lake's first track, which is 97.97 m long.
 import test_tabs { BrowserTab, css, open_tab }
-import ../helpers { begin_drag, lake_with_trip, open_mountain, run_with, three_trips_link }
+import ../helpers { lake_with_trip, open_mountain, run_with, three_trips_link }
 
 with test_tabs
 
@@ -54,13 +54,6 @@ test "the keys and the pointer read a graph, and show both cars at that moment" 
   expect tab.attribute(css(".ghosts .tank-car"), "transform") == piano_spot
   tab.hover("Release the brake")
   expect tab.count(css(".ghosts")) == 0
-}
-
-test "holding a post shows where the tank will be as the piano passes it" {
-  tab = open_tab("/")
-  begin_drag(tab, (215.0, 523.0), (215.0, 523.0))
-  expect tab.attribute(css(".ghosts .piano-car"), "transform") == "translate(216.0 522.6)"
-  expect tab.attribute(css(".ghosts .tank-car"), "transform") == "translate(874.3 298.2)"
 }
 
 test "the shading fills the gap, in the color of the car that's winning" {

@@ -1,5 +1,5 @@
 import test_tabs { BrowserTab, css, open_blank_tab, open_tab, wait }
-import ../helpers { begin_drag, close_trips_link, enter, open_mountain, stars_on_record, surveyed }
+import ../helpers { begin_drag, close_trips_link, open_mountain, stars_on_record, surveyed }
 
 with test_tabs
 

@@ -1,6 +1,6 @@
 // The figures here come from a separate model, which stepped through time and not along the track.
 import test_tabs { css, open_tab, wait }
-import ../helpers { begin_drag, enter, gauges, open_mountain, run_with, verdict }
+import ../helpers { begin_drag, enter, gauges, run_with, verdict }
 
 with test_tabs
 

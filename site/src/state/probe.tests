@@ -1,6 +1,6 @@
 import random
 import test_tabs { BrowserTab, css, open_tab, wait }
-import ../helpers { enter, gauges, open_mountain }
+import ../helpers { begin_drag, enter, gauges, open_mountain }
 import ../rules/mountain { Mountain }
 
 with test_tabs
@@ -31,6 +31,13 @@ fn ghost(tab: BrowserTab, car: Str) -> F64 {
 fn shown(tab: BrowserTab) -> (List<F64>, List<Text>) {
   cars: List<Text> = if tab.count(css(".ghosts")) == 1 { ["piano", "tank"] } else { [] }
   (cars.map(car => ghost(tab, car)), tab.texts(css(".graphs .key b")))
+}
+
+test "holding a post shows where the tank will be as the piano passes it" {
+  tab = open_tab("/")
+  begin_drag(tab, (215.0, 523.0), (215.0, 523.0))
+  expect tab.attribute(css(".ghosts .piano-car"), "transform") == "translate(216.0 522.6)"
+  expect tab.attribute(css(".ghosts .tank-car"), "transform") == "translate(874.3 298.2)"
 }
 
 test "Tab to a post shows where the tank is as the piano passes it" {

@@ -1,7 +1,7 @@
 import test_tabs { BrowserTab, css, open_tab, wait }
 import ../helpers {
-  close_trips_link, enter, marks, open_mountain, remedy, plan_json, post_height, run_for_foreman,
-  run_to_end, run_with, save_unheard, stars_on_record, surveyed, verdict,
+  close_trips_link, enter, marks, open_mountain, plan_json, post_height, remedy, run_for_foreman,
+  run_with, save_unheard, stars_on_record, surveyed, verdict,
 }
 
 with test_tabs
