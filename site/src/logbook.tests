@@ -1,4 +1,4 @@
-import test_tabs { css, open_tab }
+import test_tabs { BrowserTab, css, open_tab }
 import ./helpers { open_mountain, run_with }
 
 with test_tabs
@@ -19,6 +19,25 @@ test "each run is logged under its mountain, and its plan can be brought back" {
 
   tab.click("Restore run 1")
   expect tab.value("Liters in the tank") == "350" and tab.is_visible("0 of 1")
+}
+
+fn run_numbers(tab: BrowserTab) -> Text {
+  tab.texts(css(".logbook tbody tr")).map(row => Text(row.cut(' ').0)).join(", ")
+}
+
+test "the runs can be sorted by their load, and Restore goes with its row" {
+  tab = open_tab("/")
+  for liters in [310, 400, 250] { run_with(tab, liters) }
+  expect run_numbers(tab) == "3, 2, 1"
+  for order in ["3, 1, 2", "2, 1, 3"] {
+    tab.click("Loaded")
+    expect run_numbers(tab) == order
+  }
+
+  tab.click(css(".logbook tbody tr:first-child button"))
+  expect tab.value("Liters in the tank") == "400"
+  tab.click("Undo")
+  expect tab.value("Liters in the tank") == "250"
 }
 
 test "only the latest twelve runs are kept" {

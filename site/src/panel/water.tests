@@ -32,3 +32,19 @@ test "trips are limited, and removing the first keeps the second's settings" {
   expect tab.value("Liters for trip 1") == "77" and tab.value("Place of trip 1") == "75"
   expect tab.is_visible("1 of 2")
 }
+
+test "a new trip keeps more than 8% of the track from the others, and has a tenth of the tank" {
+  (code, number, liters, place) = each(
+    ("gorge_54_98_138_180_226_272_319_360_58_100", 2, "150", "75"),
+    ("gorge_54_98_138_180_226_272_319_360_59_100", 2, "150", "50"),
+    ("staircase_78_98_196_218_306_326_388_550_42_100_83_100", 3, "180", "25"),
+    ("staircase_78_98_196_218_306_326_388_550_42_100_84_100", 3, "180", "75"),
+  )
+  tab = open_tab("/?plan={code}")
+  tab.click("Add a trip")
+  expect tab.value("Liters for trip {number}") == liters
+  expect tab.value("Place of trip {number}") == place
+  if code.starts_with("gorge") {
+    expect tab.texts(css(".trip-distance"))[1] == (if place == "75" { "71.3 m" } else { "47.6 m" })
+  }
+}

@@ -1,6 +1,6 @@
 // The figures here come from a separate model, which stepped through time and not along the track.
 import test_tabs { css, open_tab, wait }
-import ../helpers { begin_drag, enter, gauges, run_with, verdict }
+import ../helpers { begin_drag, enter, gauges, run_to_end, run_with, verdict }
 
 with test_tabs
 
@@ -24,6 +24,20 @@ test "one liter is the difference between a delivery and a wreck" {
   run_with(tab, 317)
   expect verdict(tab) == ["Hit the buffers at 3.52 m/s"] and tab.count(css(".wrecked")) == 1
   expect tab.count(css(".hotel.lit, .goals .met, .verdict .stars")) == 0
+}
+
+test "after a delivery, the foreman names the first goal that was missed: water, time, then cost" {
+  (code, speed, missed, challenge) = each(
+    ("37_75_113_150_188_225_262_330_50_50", "3.07", "330 L, 46.0 s", "Now try it with less water."),
+    ("26_64_102_139_177_214_251_295", "2.66", "868 fr", "Now try it cheaper."),
+    ("27_65_103_140_178_215_252_300", "2.88", "", "Not a scratch, and every goal met."),
+  )
+  tab = open_tab("/?plan=meadow_{code}")
+  run_to_end(tab)
+  expect verdict(tab) == ["Delivered at {speed} m/s"]
+  expect tab.texts(css(".goals .over b")).join(", ") == missed
+  expect tab.texts(css(".verdict p"))[0].starts_with(challenge)
+  if missed == "" { expect tab.texts(css(".goals .met b"))[2] == "789 fr" }
 }
 
 test "a stall is marked where it happened, and a trip dumps only what's aboard" {

@@ -40,6 +40,21 @@ test "holding a post shows where the tank will be as the piano passes it" {
   expect tab.attribute(css(".ghosts .tank-car"), "transform") == "translate(874.3 298.2)"
 }
 
+test "holding a drop shows both cars at its trip, with the dump counted in" {
+  tab = open_tab("/?plan=meadow_37_75_113_150_188_225_262_300_20_100")
+  tab.hover(css(".handle.trip text"))
+  tab.pointer_down()
+  expect tab.attribute("Graph of the pulls", "aria-valuetext") == "18.6 m"
+  expect tab.texts(css(".pull-graph .key")) == ["Tank 3.32 kN", "Piano 3.64 kN"]
+
+  // The track is nearly straight, so a fifth of it is 1.6 of the 8 gaps between its posts.
+  expect ghost(tab, "piano").is_near(1.6, 0.01) and ghost(tab, "tank").is_near(6.4, 0.01)
+
+  tab.pointer_up()
+  expect tab.count(css(".ghosts")) == 0 and tab.texts(css(".trip-distance")) == ["18.6 m"]
+  expect tab.texts(css(".pull-graph .key")) == ["Tank 3.73 kN", "Piano 3.54 kN"]
+}
+
 test "Tab to a post shows where the tank is as the piano passes it" {
   tab = open_tab("/")
   open_mountain(tab, "Granite Knuckle")

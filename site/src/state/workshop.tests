@@ -1,6 +1,6 @@
 import random
 import test_tabs { css, open_tab }
-import ../helpers { open_mountain, post_height }
+import ../helpers { enter, open_mountain, post_height }
 import ../rules/plan_code
 
 with test_tabs
@@ -11,6 +11,32 @@ test "Undo never brings one mountain's plan to another" {
   open_mountain(tab, "Mirror Lake")
   tab.press("ctrl+z")
   expect post_height(tab, 4) == "8.8 m"
+}
+
+test "Redo waits on its own mountain, until the next change there" {
+  tab = open_tab("/")
+  for liters in ["300", "400"] { enter(tab, "Liters in the tank", liters) }
+  tab.click("Undo")
+  open_mountain(tab, "Mirror Lake")
+  expect tab.is_disabled("Undo") and tab.is_disabled("Redo")
+  open_mountain(tab, "Cowbell Meadow")
+  expect tab.is_enabled("Redo")
+  tab.click("One liter more")
+  expect tab.is_disabled("Redo")
+  for liters in ["300", "200"] {
+    tab.click("Undo")
+    expect tab.value("Liters in the tank") == liters
+  }
+}
+
+test "Undo keeps just the last 1,000 steps" {
+  set_time_limit(300s)
+  tab = open_tab("/")
+  open_mountain(tab, "The Whaleback")
+  for _ in 0..1001 { tab.click("One liter more") }
+  expect tab.value("Liters in the tank") == "1341"
+  for _ in 0..1000 { tab.click("Undo") }
+  expect tab.is_disabled("Undo") and tab.value("Liters in the tank") == "341"
 }
 
 type Move = fill | start_over | follow_link | change_mountain | reload | undo_all
