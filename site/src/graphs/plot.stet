@@ -70,7 +70,7 @@ view Grid(scale: Scale) {
 
 // The numbers of close trips stand side by side, and each has a line to its true place.
 view TripMarks() {
-  live trips = workshop.draft.trips
+  live trips = workshop.shown.trips
   live from_right = List.filled_by(@trips.size, i => i).sorted_by(i => @trips[i].place).reversed()
   live places = @from_right.map(i => axes.x(@trips[i].step()))
   live badges = drawing.side_by_side(@places, 2.0 * badge_radius + 2.0, axes.right)

@@ -29,25 +29,25 @@ pub view Panel() {
 }
 
 // The last run, if it delivered the piano and the plan hasn't been changed since.
-fn delivery_by_draft() -> Attempt? {
+fn delivery_on_show() -> Attempt? {
   ended = try playback.finished
-  if ended.plan == workshop.draft and ended.run.outcome == :delivered { ended } else { none }
+  if ended.plan == workshop.shown and ended.run.outcome == :delivered { ended } else { none }
 }
 
 view Goals() {
   live goals = workshop.site.goals
-  live delivery = delivery_by_draft()
+  live delivery = delivery_on_show()
   live stars: List<Goal> = @delivery?.stars else []
   live time = @delivery.map(it => words.time(it.run.last().seconds)) else "–"
-  live francs = workshop.draft.francs(workshop.site)
+  live francs = workshop.shown.francs(workshop.site)
 
   <p>"Reach the platform below " <b>{words.speed(workshop.site.order.speed_limit)}</b> "."</p>
   <ul class="goals" aria-label="Goals for stars">
     <GoalRow
       goal="Load at most {@goals.liters} L"
-      yours="{workshop.draft.liters} L"
+      yours="{workshop.shown.liters} L"
       is_earned={@stars.has(:water)}
-      is_over={workshop.draft.liters > @goals.liters}
+      is_over={workshop.shown.liters > @goals.liters}
     />
     <GoalRow
       goal="Arrive within {@goals.seconds} s"
@@ -95,7 +95,7 @@ view TrackControls() {
       >
         <Icon name={icons.redo_2}/>
       </button>
-      <button class="small" disabled={workshop.draft == @first} on.click={workshop.adopt(@first)}>
+      <button class="small" disabled={workshop.shown == @first} on.click={workshop.adopt(@first)}>
         "Start over"
       </button>
     </header>
@@ -114,7 +114,7 @@ view WaysOut() {
     if saved.best(workshop.chosen) is some(best) {
       <button
         class="small"
-        disabled={best.plan == workshop.draft}
+        disabled={best.plan == workshop.shown}
         on.click={workshop.adopt(best.plan)}
       >
         "Go back to my best plan"

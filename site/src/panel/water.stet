@@ -7,7 +7,7 @@ import ../state/workshop
 import ./strips { Ranges, SliderStrip }
 
 pub view TankControls() {
-  live liters = Int(workshop.draft.liters)
+  live liters = Int(workshop.shown.liters)
 
   <section>
     <header>
@@ -47,7 +47,7 @@ pub view TankControls() {
 }
 
 pub view TripControls() {
-  live trips = workshop.draft.trips
+  live trips = workshop.shown.trips
 
   <section tabindex="-1">
     <header>

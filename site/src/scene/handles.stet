@@ -25,8 +25,8 @@ fn pointer_spot(event: PointerEvent) -> Spot {
 // The spot on the rails that a handle moves. A drop may hang to one side of it.
 fn anchor(handle: Handle) -> Spot {
   match handle {
-    :post(i) => drawing.post_top(i, workshop.draft.heights[i])
-    :trip(i) => drawing.spot(drops.on_rails(workshop.track, workshop.draft.trips[i]))
+    :post(i) => drawing.post_top(i, workshop.shown.heights[i])
+    :trip(i) => drawing.spot(drops.on_rails(workshop.track, workshop.shown.trips[i]))
   }
 }
 
@@ -38,7 +38,7 @@ fn grip_on(handle: Handle, event: PointerEvent) -> Grip {
 fn handle_near(event: PointerEvent) -> Handle? {
   var middles = List<(Handle, Spot)>()
   for i in 0..post_count { middles.push((:post(i), anchor(:post(i)))) }
-  for i, middle in drops.place(workshop.track, workshop.draft.trips) {
+  for i, middle in drops.place(workshop.track, workshop.shown.trips) {
     middles.push((:trip(i), middle))
   }
 
@@ -75,7 +75,7 @@ fn place_at(target: Spot) -> Int {
 
 pub view PostHandle(index: PostIndex) {
   live limits = workshop.site.posts[index]
-  live height = workshop.draft.heights[index]
+  live height = workshop.shown.heights[index]
   live label = "{mountain.meters(@height).to_fixed(1)} m"
 
   <g

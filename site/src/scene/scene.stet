@@ -29,10 +29,10 @@ pub view Scene() {
   live site = workshop.site
   live track = workshop.track
   live rig = workshop.frame.rig
-  live drop_middles = drops.place(@track, workshop.draft.trips)
+  live drop_middles = drops.place(@track, workshop.shown.trips)
   live layout = Layout { type_size: labels.type_size(@window_width), has_strips: surveyor.is_on }
-  live splashes = rig.splashes(workshop.draft.liters, workshop.draft.trips, @rig.piano_at)
-  live label_middles = labels.place(@splashes, workshop.draft, @site, @track, @layout)
+  live splashes = rig.splashes(workshop.shown.liters, workshop.shown.trips, @rig.piano_at)
+  live label_middles = labels.place(@splashes, workshop.shown, @site, @track, @layout)
 
   <svg
     class="scene"
@@ -56,13 +56,13 @@ pub view Scene() {
     if playback.finished is some(ended) and not playback.is_playing {
       <signs.EndFlag
         ended={ended}
-        middle={labels.place_flag(ended, @label_middles, workshop.draft, @track, @layout)}
+        middle={labels.place_flag(ended, @label_middles, workshop.shown, @track, @layout)}
         scale={@layout.flag_scale()}
       />
     }
     <railway.Line site={@site} track={@track}/>
     <railway.Rope track={@track} rig={@rig}/>
-    for index, trip in workshop.draft.trips key index {
+    for index, trip in workshop.shown.trips key index {
       <handles.TripStem
         trip={trip}
         middle={@drop_middles[index]}

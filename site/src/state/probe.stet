@@ -19,7 +19,7 @@ fn passing(post: PostIndex) -> Step { workshop.track.step_at(mountain.post_x(pos
 
 pub live step: Step? = match workshop.grip?.handle {
   some(:post(i)) => passing(i)
-  some(:trip(i)) => workshop.draft.trips[i].step()
+  some(:trip(i)) => workshop.shown.trips[i].step()
   none => @pointed else @keyed_post.map(post => passing(post))
 }
 

@@ -9,7 +9,8 @@ import ./workshop
 
 live last_opened = storage.slot<Text>("mountain", "")
 
-live drafts = storage.slot(
+// These are the player's own, and never a friend's. Browsers already have them under "drafts".
+live own_plans = storage.slot(
   "drafts",
   Map<Text, Plan>(),
   from_text: read_record<Plan>,
@@ -41,21 +42,21 @@ pub fn last_mountain() -> Mountain { Mountain.from_name(@last_opened.value) else
 pub fn keep_mountain(opened: Mountain) { @last_opened.set(opened.name) }
 
 // What's saved may have been written by hand, so a plan that doesn't fit its site is passed over.
-pub fn draft(on: Mountain) -> Plan {
-  if @drafts.value.get(on.name) is some(found) and found.fits(on.site()) { return found }
+pub fn own_plan(on: Mountain) -> Plan {
+  if @own_plans.value.get(on.name) is some(found) and found.fits(on.site()) { return found }
   Plan.first(on.site())
 }
 
 // Takes in a save of another tab's that this one hasn't yet heard of.
-pub fn catch_up() { @drafts.read_again() }
+pub fn catch_up() { @own_plans.read_again() }
 
-pub fn keep_draft(on: Mountain, plan: Plan) { @drafts.change(it => it[on.name] = copy plan) }
+pub fn keep_own_plan(on: Mountain, plan: Plan) { @own_plans.change(it => it[on.name] = copy plan) }
 
 pub fn best(on: Mountain) -> Best? { @replayed[Int(on)] }
 
 pub fn keep_if_best(tried: Attempt) {
   // A run goes on record only if its plan is the player's own saved plan for that mountain.
-  proved require tried.plan == draft(tried.on)
+  proved require tried.plan == own_plan(tried.on)
 
   @bests.change(it => record.keep_best(edit it, tried))
 }

@@ -8,7 +8,7 @@ import ./workshop
 pub action copy_link() {
   skip if running
 
-  code = plan_code.write(workshop.chosen, workshop.draft)
+  code = plan_code.write(workshop.chosen, workshop.shown)
   link = "{window.location.origin}/?plan={code}"
   if await Clipboard.write(link) {
     toasts.show("Copied a link to this railway.", kind: :success)
@@ -28,7 +28,7 @@ pub fn open_link() {
   }
 
   workshop.open(on)
-  if plan == workshop.draft { return }
+  if plan == workshop.shown { return }
   workshop.show_shared(plan)
   toasts.show(
     "Opened a shared railway. Undo brings back your own, and a change saves this one over it."

@@ -22,13 +22,13 @@ var kept: List<Survey> = []
 // Whether the last try at fetching the worker failed.
 pub var is_cut_off = false
 
-pub live current = @kept.first_where(it => it.is_of(workshop.draft, workshop.chosen))
+pub live current = @kept.first_where(it => it.is_of(workshop.shown, workshop.chosen))
 pub live is_behind = @current is none
 
 // The foreman needs a survey of a plan that has just failed, even if the player isn't shown it.
 pub live needs_remedy = playback.finished is some(ended)
   and ended.run.outcome != :delivered
-  and ended.plan == workshop.draft
+  and ended.plan == workshop.shown
 
 // The post that the proposal on show names. No proposal shows while the cars are moving.
 pub live named_post: PostIndex? = if @needs_remedy
@@ -49,14 +49,14 @@ pub fn turn(is_wanted: Bool) { @switch.set(is_wanted) }
 pub fn focus_on(post: PostIndex?) { @focused_post = post }
 
 pub fn strip_of(wanted: Control) -> Strip? {
-  @kept.filter_map(it => it.strip(wanted, workshop.draft, workshop.chosen)).first()
+  @kept.filter_map(it => it.strip(wanted, workshop.shown, workshop.chosen)).first()
 }
 
 task catch_up {
   run while (@is_on or @needs_remedy) and @is_behind
-  restart on workshop.draft, workshop.chosen
+  restart on workshop.shown, workshop.chosen
 
-  (plan, on) = (workshop.draft, workshop.chosen)
+  (plan, on) = (workshop.shown, workshop.chosen)
   await sleep(pause)
   loop {
     made = await worker.run(() => survey.make(plan, on))
