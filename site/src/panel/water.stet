@@ -125,11 +125,11 @@ view Slider(id: HtmlName, control: Control, amount: Int, on.slide: Int, ...input
       value={amount}
       on.pointerdown={Window.focus(id)}
       on.input={on.slide(value)}
-      on.change={workshop.finish_gesture()}
+      on.change={workshop.catch_up_and_finish_gesture()}
       // There's no change event if a drag ends where it began, though a key may have saved another
       // setting meanwhile. Nor is there a pointerup while a second button of the mouse is down.
-      on.pointerup={workshop.finish_gesture()}
-      on.lostpointercapture={workshop.finish_gesture()}
+      on.pointerup={workshop.catch_up_and_finish_gesture()}
+      on.lostpointercapture={workshop.catch_up_and_finish_gesture()}
       on.pointercancel={workshop.cancel_drag()}
       ...
     />

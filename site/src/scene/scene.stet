@@ -42,7 +42,7 @@ pub view Scene() {
     aria-label="The railway"
     on.pointerdown={handles.press(event)}
     on.pointermove={if handles.is_dragging(event) { handles.drag(event) }}
-    on.pointerup={if handles.is_dragging(event) { workshop.finish_gesture() }}
+    on.pointerup={if handles.is_dragging(event) { workshop.catch_up_and_finish_gesture() }}
     on.pointercancel={if handles.is_dragging(event) { workshop.cancel_drag() }}
   >
     <scenery.Sky/>

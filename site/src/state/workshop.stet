@@ -24,11 +24,13 @@ var benches = Mountain.all.map(on => Bench(saved.own_plan(on)))
 // While a handle or a slider is being dragged, this is the plan as far as it has got.
 var dragged: Plan? = none
 
-// The plan that's drawn and run. It may be a friend's, and then it isn't `saved.own_plan`.
-pub live shown = @dragged else @benches[Int(@chosen)].shown()
+fn open_bench() -> Bench { @benches[Int(@chosen)] }
 
-pub live can_undo = @benches[Int(@chosen)].can_undo()
-pub live can_redo = @benches[Int(@chosen)].can_redo()
+// The plan that's drawn and run. It may be a friend's, and then it isn't `saved.own_plan`.
+pub live shown = @dragged else open_bench().shown()
+
+pub live can_undo = open_bench().can_undo()
+pub live can_redo = open_bench().can_redo()
 pub live site = @chosen.site()
 pub live track = @shown.track(@site)
 pub live journey = rig.journey(@shown.liters, @shown.trips)
@@ -46,7 +48,7 @@ tested claim if playback.finished is some(ended) { ended.on == @chosen }
 
 pub fn open(next: Mountain) {
   if next == @chosen { return }
-  finish_gesture()
+  catch_up_and_finish_gesture()
   @chosen = next
   playback.forget()
   probe.key_to(none)
@@ -55,7 +57,7 @@ pub fn open(next: Mountain) {
 
 pub fn release_or_skip() {
   if playback.is_playing { return playback.finish() }
-  finish_gesture()
+  catch_up_and_finish_gesture()
   probe.key_to(none)
   playback.start(Attempt(@shown, @chosen))
 }
@@ -73,21 +75,23 @@ fn rewind_if_changed() {
   if playback.ride is some(ride) and ride.plan != @shown { playback.rewind() }
 }
 
-fn settle() {
+// Changes the open mountain's bench, and brings the cars and what's saved into line with it.
+fn change_bench(step: fn(edit Bench)) {
+  step(edit @benches[Int(@chosen)])
   rewind_if_changed()
-  own = @benches[Int(@chosen)].own()
+  own = open_bench().own()
   if own != saved.own_plan(@chosen) { saved.keep_own_plan(@chosen, own) }
 }
 
 // Takes up what another tab has saved.
 pub fn follow_saved() {
-  if @benches[Int(@chosen)].own() != saved.own_plan(@chosen) { cancel_drag() }
+  if open_bench().own() != saved.own_plan(@chosen) { cancel_drag() }
   for on in Mountain.all { @benches[Int(on)].follow(saved.own_plan(on)) }
   rewind_if_changed()
 }
 
 pub fn grab(grip_taken: Grip) {
-  finish_gesture()
+  catch_up_and_finish_gesture()
   @grip = grip_taken
 }
 
@@ -99,13 +103,13 @@ pub fn adjust(change: Change) {
   rewind_if_changed()
 }
 
-// Every change begins here, so this is where the tab makes sure that it's up to date.
-pub fn finish_gesture() {
+// Every change begins here, so the tab first takes up any save of another tab's that it has missed.
+// If that's of this mountain, it calls the gesture off.
+pub fn catch_up_and_finish_gesture() {
   saved.catch_up()
   @grip = none
   reached = @dragged.take() else return
-  @benches[Int(@chosen)].change_to(reached)
-  settle()
+  change_bench(bench => bench.change_to(reached))
 }
 
 pub fn cancel_drag() {
@@ -114,38 +118,28 @@ pub fn cancel_drag() {
 }
 
 pub fn make(change: Change) {
-  finish_gesture()
+  catch_up_and_finish_gesture()
   adjust(change)
-  finish_gesture()
+  catch_up_and_finish_gesture()
 }
 
-// Replaces the whole plan, as one step that can be undone.
-pub fn adopt(other: Plan) {
-  finish_gesture()
-  @benches[Int(@chosen)].change_to(other)
-  settle()
+// Puts another whole plan on show, after finishing any gesture that's under way.
+fn replace_shown(step: fn(edit Bench)) {
+  catch_up_and_finish_gesture()
+  change_bench(step)
 }
+
+// Takes up a whole plan as the player's own, in one step that can be undone.
+pub fn adopt(other: Plan) { replace_shown(bench => bench.change_to(other)) }
+
+pub fn show_shared(shared: Plan) { replace_shown(bench => bench.show_shared(shared)) }
+
+pub fn step_back() { replace_shown(bench => bench.undo()) }
+
+pub fn step_forward() { replace_shown(bench => bench.redo()) }
 
 // A proposal is only good for the plan that ran, which another tab may have just changed.
 pub fn try_out(offered: Proposal, ran: Plan) {
-  finish_gesture()
+  catch_up_and_finish_gesture()
   if @shown == ran { adopt(offered.applied_to(ran, @site)) }
-}
-
-pub fn show_shared(shared: Plan) {
-  finish_gesture()
-  @benches[Int(@chosen)].show_shared(shared)
-  settle()
-}
-
-pub fn step_back() {
-  finish_gesture()
-  @benches[Int(@chosen)].undo()
-  settle()
-}
-
-pub fn step_forward() {
-  finish_gesture()
-  @benches[Int(@chosen)].redo()
-  settle()
 }
