@@ -53,7 +53,7 @@ pub view Scene() {
     <scenery.Hotel site={@site} is_lit={playback.outcome == :delivered}/>
     <scenery.Foreground chosen={workshop.chosen}/>
     <signs.SpeedSign site={@site}/>
-    if playback.finished is some(ended) and not playback.is_playing {
+    if playback.verdict is some(ended) {
       <signs.EndFlag
         ended={ended}
         middle={labels.place_flag(ended, @label_middles, workshop.shown, @track, @layout)}
@@ -69,7 +69,7 @@ pub view Scene() {
         is_struck={@rig.piano_at >= trip.step()}
       />
     }
-    if surveyor.named_post is some(index) and playback.finished is some(ended) {
+    if surveyor.named_post is some(index) and playback.verdict is some(ended) {
       <signs.PostMark
         index={index}
         height={ended.plan.heights[index]}

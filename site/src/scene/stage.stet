@@ -15,7 +15,7 @@ pub view Stage() {
   <div>
     <div class="stage on-{workshop.chosen.name}">
       <div class="caption" role="status" tabindex="-1">
-        if playback.finished is some(ended) and not playback.is_playing {
+        if playback.verdict is some(ended) {
           <Verdict ended={ended}/>
         } else {
           <hgroup class="brief">

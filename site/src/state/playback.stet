@@ -26,6 +26,9 @@ pub live frame = @ride.map(it => it.run.frame_at(@clock))
 pub live has_ended = @ride is not none and not @is_playing
 pub live outcome = if @has_ended { @ride?.run.outcome } else { none }
 
+// The run whose verdict is showing. That's the last one that finished, unless the cars are moving.
+pub live verdict: Attempt? = if @is_playing { none } else { @finished }
+
 pub fn start(take attempt: Attempt) {
   @ride = attempt
   @clock = 0.0

@@ -30,9 +30,9 @@ pub live needs_remedy = playback.finished is some(ended)
   and ended.run.outcome != :delivered
   and ended.plan == workshop.shown
 
-// The post that the proposal on show names. No proposal shows while the cars are moving.
-pub live named_post: PostIndex? = if @needs_remedy
-    and not playback.is_playing
+// The post that the proposal on show names. A proposal shows as part of a verdict.
+pub live named_post: PostIndex? = if playback.verdict is not none
+    and @needs_remedy
     and @current?.proposal?.control is some(:post(named)) {
   named
 } else {
