@@ -37,9 +37,10 @@ h2 { font-family: var(--font-heading); }
 .brief h2 { font-size: 2rem; line-height: 1.15; }
 .brief p { margin-top: 0.3rem; color: inherit; font-size: 0.95rem; }
 
-.delivered { --tone: var(--good); --flag: #26733f; }
-.stalled { --tone: light-dark(#8f5a00, #f2c14e); --flag: #8f5a00; }
-.crashed { --tone: var(--piano); --flag: #b8382b; }
+/* The picture has no dark mode, so an outcome has a tone of its own there. */
+.delivered { --tone: var(--good); --scene-tone: #26733f; }
+.stalled { --tone: light-dark(#8f5a00, #f2c14e); --scene-tone: #8f5a00; }
+.crashed { --tone: var(--piano); --scene-tone: #b8382b; }
 
 .verdict { padding: 0.65rem 0.9rem; box-shadow: 0 4px 16px #0002; }
 .verdict h2 { margin: 0; color: var(--tone); font-size: 1.4rem; }

@@ -3,9 +3,9 @@
 .speed-sign text { fill: #22201f; font-size: 10px; }
 .speed-sign .limit { font-size: 19px; }
 
-.end-flag .pole { stroke: var(--sky-ink); stroke-width: 2; stroke-dasharray: 4 3; }
-.end-flag rect { fill: var(--flag); stroke: #fff; stroke-width: 2; }
-.end-flag text { fill: #fff; }
+.end-sign .pole { stroke: var(--sky-ink); stroke-width: 2; stroke-dasharray: 4 3; }
+.end-sign rect { fill: var(--scene-tone); stroke: #fff; }
+.end-sign text { fill: #fff; }
 
 .post-mark .edge { stroke: #22201f; stroke-width: 7; }
 .post-mark .tie { stroke: #ffd23f; stroke-width: 3; }

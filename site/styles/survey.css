@@ -24,9 +24,9 @@ i.stretch.delivered { z-index: 1; height: 13px; }
 
 .post-strip { pointer-events: none; }
 .post-strip .backing { fill: #fffaf0; opacity: 0.85; }
-.post-strip .stalled { stroke: var(--flag); stroke-width: 2; }
-.post-strip .crashed { stroke: var(--flag); stroke-width: 8; stroke-dasharray: 2.5; }
-.post-strip .delivered { fill: var(--flag); stroke: var(--flag); stroke-width: 3px; vector-effect: non-scaling-stroke; }
+.post-strip .stalled { stroke: var(--scene-tone); stroke-width: 2; }
+.post-strip .crashed { stroke: var(--scene-tone); stroke-width: 8; stroke-dasharray: 2.5; }
+.post-strip .delivered { fill: var(--scene-tone); stroke: var(--scene-tone); stroke-width: 3px; vector-effect: non-scaling-stroke; }
 .post-strip .pointer { fill: #26733f; stroke: #fffaf0; stroke-width: 1.5; }
 .post-ranges { margin: 0.35rem 0 0; padding: 0.3rem 0.85rem; font-size: 0.875rem; }
 

@@ -1,6 +1,7 @@
 import ../rules/helpers { crowded_plan, generated_plan }
 import ../rules/mountain { Mountain }
 import ../rules/rig { Place, Trip }
+import ./sizes { WindowWidth, type_size }
 
 type Gap = Int where 1 <= it <= 12
 
@@ -14,8 +15,8 @@ fn expect_room(on: Mountain, crowded: Plan) {
   site = on.site()
   (track, splashes) = (crowded.track(site), rig.splashes(site.tank, crowded.trips, 500))
   for i, middle in place(splashes, crowded, site, track, Layout {}) {
-    badge = drawing.spot(track.points[splashes[i].tank_at]).plus(0.0, 46.0)
-    expect (middle.x - badge.x).hypot(middle.y - badge.y) < 180.0
+    drop = drawing.spot(track.points[splashes[i].tank_at]).plus(0.0, 46.0)
+    expect (middle.x - drop.x).hypot(middle.y - drop.y) < 180.0
 
     // A label is 82 by 24. On a phone, a drop reaches 22 to each side, 36 up and 24 down.
     for it in drops.place(track, crowded.trips) {
@@ -37,14 +38,6 @@ test "on any track, every label finds room near its own trip" (
 test "labels find room in the valley, where the drops fill the space below the rails" {
   on = each(Mountain.knuckle, Mountain.staircase)
   expect_room(on, evenly_spaced(on, u32(each(0..5)), each(95..=99), 1))
-}
-
-type WindowWidth = Int where 280 <= it <= 1280
-
-test "where the picture fills the window's width, as on a phone, the type is at least 10 pixels" (
-  width: WindowWidth,
-) {
-  expect type_size(width) * (width - 32) >= 10 * 1200 and type_size(1280) == 17
 }
 
 fn handles_of(plan: Plan, track: Track) -> List<Area> {
@@ -72,10 +65,10 @@ test "at any size, with strips or without, the labels and the sign find room and
 
   // The sign stays while the plan is changed, so it may be that of any other run.
   ran = if seed % 2 == 0 { plan } else { generated_plan(on, seed / 2) }
-  flag = place_flag(Attempt(ran, on), middles, plan, track, layout)
+  end_sign = place_sign(Attempt(ran, on), middles, plan, track, layout)
   size = F64(layout.type_size)
   signs = middles.map(middle => Area { middle, width: 4.8 * size, height: 1.4 * size })
-    + [Area { middle: flag, width: 4.9 * size, height: 1.7 * size }]
+    + [Area { middle: end_sign, width: 4.9 * size, height: 1.7 * size }]
   handles = handles_of(plan, track)
   for i, sign in signs {
     expect sign.is_in_picture() and not (handles + signs[..i]).any(it => it.overlaps(sign))
@@ -98,9 +91,9 @@ test "at any size, a post's mark finds room near it, and hides no handle, label 
   middles = place(rig.splashes(site.tank, plan.trips, 500), plan, site, track, layout)
   (size, side) = (F64(layout.type_size), layout.mark_size() + 3.0)
   mark = Area { middle: place_mark(post, ended, middles, layout), width: side, height: side }
-  flag = place_flag(ended, middles, plan, track, layout)
+  end_sign = place_sign(ended, middles, plan, track, layout)
   signs = middles.map(middle => Area { middle, width: 4.8 * size, height: 1.4 * size })
-    + [Area { middle: flag, width: 4.9 * size, height: 1.7 * size }]
+    + [Area { middle: end_sign, width: 4.9 * size, height: 1.7 * size }]
   expect mark.is_in_picture() and not (handles_of(plan, track) + signs).any(it => it.overlaps(mark))
   expect mark.middle.distance_to(drawing.post_top(post, plan.heights[post])) < 300.0
 }
@@ -141,6 +134,6 @@ test "with the picture full, a sign of any size still finds room that's clear of
   (plan, layout) = (crowded_plan(on, seed, around), Layout { type_size: type_size(width) })
   track = plan.track(on.site())
   full = Taken { ..taken_by(plan, on.site(), track, layout), figures: [wall(0.0, 1200.0)] }
-  sign = room_anywhere(layout.flag_at(drops.place(track, plan.trips)[0]), full)
+  sign = room_anywhere(layout.sign_at(drops.place(track, plan.trips)[0]), full)
   expect sign.is_in_picture() and not handles_of(plan, track).any(it => it.overlaps(sign))
 }

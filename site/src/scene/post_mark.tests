@@ -50,7 +50,7 @@ test "the mark leads to the post that's named, can be read on a phone, and hides
 
     mark = drawn(tab, ".post-mark rect")[0]
     expect joins(drawn(tab, ".post-mark .tie")[0], middle_of(mark), top)
-    others = drawn(tab, ".knob, .backing, .end-flag rect, .named text, .caption, .gauges")
+    others = drawn(tab, ".knob, .backing, .end-sign rect, .named text, .caption, .gauges")
     expect not others.any(it => it.overlaps(mark))
   }
 }

@@ -9,11 +9,12 @@ import ./cars
 import ./drawing
 import ./drops
 import ./handles
-import ./labels { Layout }
+import ./labels
 import ./post_strips
 import ./railway
 import ./scenery
 import ./signs
+import ./sizes { Layout }
 
 // The picture shrinks with the window, and the type on its signs mustn't.
 var window_width = Window.size().0
@@ -30,7 +31,7 @@ pub view Scene() {
   live track = workshop.track
   live rig = workshop.frame.rig
   live drop_middles = drops.place(@track, workshop.shown.trips)
-  live layout = Layout { type_size: labels.type_size(@window_width), has_strips: surveyor.is_on }
+  live layout = Layout { type_size: sizes.type_size(@window_width), has_strips: surveyor.is_on }
   live splashes = rig.splashes(workshop.shown.liters, workshop.shown.trips, @rig.piano_at)
   live label_middles = labels.place(@splashes, workshop.shown, @site, @track, @layout)
 
@@ -54,10 +55,10 @@ pub view Scene() {
     <scenery.Foreground chosen={workshop.chosen}/>
     <signs.SpeedSign site={@site}/>
     if playback.verdict is some(ended) {
-      <signs.EndFlag
+      <signs.EndSign
         ended={ended}
-        middle={labels.place_flag(ended, @label_middles, workshop.shown, @track, @layout)}
-        scale={@layout.flag_scale()}
+        middle={labels.place_sign(ended, @label_middles, workshop.shown, @track, @layout)}
+        scale={@layout.sign_scale()}
       />
     }
     <railway.Line site={@site} track={@track}/>

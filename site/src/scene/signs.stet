@@ -5,6 +5,7 @@ import ../rules/mountain { Site }
 import ../rules/plan { PostIndex }
 import ../rules/run { Outcome }
 import ./drawing { Spot }
+import ./sizes { sign_height, sign_outline, sign_type, sign_width }
 
 pub view SpeedSign(site: Site) {
   <g class="speed-sign" transform={drawing.speed_sign(site).translation()}>
@@ -31,27 +32,28 @@ pub view Splash(from: Spot, liters: Int, label: Spot, type_size: Int) {
   </g>
 }
 
-table flag_text(outcome: Outcome) -> Str {
+table sign_text(outcome: Outcome) -> Str {
   :delivered => "Bravo!"
   :stalled   => "Stalled"
   :crashed   => "Crash!"
 }
 
-pub view EndFlag(ended: Attempt, middle: Spot, scale: F64) {
+pub view EndSign(ended: Attempt, middle: Spot, scale: F64) {
   live place = drawing.spot(ended.track.points[ended.run.last().rig.piano_at])
   live sign = middle.plus(-@place.x, -@place.y)
 
-  <g class="end-flag {ended.run.outcome.name}" transform={@place.translation()}>
+  <g class="end-sign {ended.run.outcome.name}" transform={@place.translation()}>
     <line class="pole" x2={@sign.x} y2={@sign.y}/>
     <g transform={@sign.translation()}>
       <rect
-        x={-44.0 * scale}
-        y={-15.0 * scale}
-        width={88.0 * scale}
-        height={30.0 * scale}
+        x={-sign_width / 2.0 * scale}
+        y={-sign_height / 2.0 * scale}
+        width={sign_width * scale}
+        height={sign_height * scale}
         rx={6.0 * scale}
+        stroke-width={sign_outline}
       />
-      <text y={6.0 * scale} font-size={18.0 * scale}>{flag_text(ended.run.outcome)}</text>
+      <text y={6.0 * scale} font-size={sign_type * scale}>{sign_text(ended.run.outcome)}</text>
     </g>
   </g>
 }

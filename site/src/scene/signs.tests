@@ -54,7 +54,7 @@ test "wherever the trips stand, each label is in the picture and hides no other 
   }
 }
 
-const signs_and_labels = ".end-flag rect, .splash text"
+const signs_and_labels = ".end-sign rect, .splash text"
 const handles_and_figures = ".knob, .backing, .speed-sign circle"
 
 test "on a phone, the labels and the sign have 10-pixel type, and hide no handle or strip" {
@@ -64,7 +64,7 @@ test "on a phone, the labels and the sign have 10-pixel type, and hide no handle
     each((1152, ["Stalled", "−972 L", "−180 L"]), (1800, ["Crash!", "−972 L", "−342 L"]))
   run_with(tab, liters)
   wait(3s)
-  expect tab.texts(css(".end-flag text, .splash text")).join(" ") == words.join(" ")
+  expect tab.texts(css(".end-sign text, .splash text")).join(" ") == words.join(" ")
   for width in [740, 390, 320] {
     tab.resize(width, 800)
     for word in words {
@@ -77,7 +77,7 @@ test "on a phone, the labels and the sign have 10-pixel type, and hide no handle
 }
 
 fn expect_whole_crash(tab: BrowserTab, label: Str) {
-  expect tab.texts(css(".end-flag text, .splash text")) == ["Crash!", label, label, label]
+  expect tab.texts(css(".end-sign text, .splash text")) == ["Crash!", label, label, label]
   expect tab.count(css(".post .knob")) == 7 and tab.count(css(".trip .knob")) == 3
   expect not tab.has_text(css("body"), "Something went wrong")
   expect_in_the_clear(tab, signs_and_labels, others: handles_and_figures)

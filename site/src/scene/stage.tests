@@ -8,6 +8,7 @@ import ../rules/rig { Trip }
 import ./boxes { drawn }
 import ./drops
 import ./labels
+import ./sizes { Layout }
 
 with test_tabs
 
@@ -67,7 +68,7 @@ test "at any width, a verdict with a long proposal and its button can't hide a d
 }
 
 fn mark_box(on: Mountain, plan: Plan, post: PostIndex, window_width: Int) -> BoundingBox {
-  layout = labels.Layout { type_size: labels.type_size(window_width), has_strips: true }
+  layout = Layout { type_size: sizes.type_size(window_width), has_strips: true }
   (ended, size) = (Attempt(plan, on), layout.mark_size())
   splashes = rig.splashes(on.site().tank, plan.trips, 500)
   taken = labels.place(splashes, plan, on.site(), ended.track, layout)

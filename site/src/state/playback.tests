@@ -49,7 +49,7 @@ test "a stall is marked where it happened, and a trip dumps only what's aboard" 
   expect gauges(tab)[2..] == ["65.3 m", "65.3 m", "0 L", "400 L"]
   expect tab.texts(css(".splash text")) == ["−400 L"]
   expect tab.attribute(css(".piano-car"), "transform") == "translate(722.7 349.2)"
-  expect tab.attribute(css(".end-flag"), "transform") == "translate(722.7 349.2)"
+  expect tab.attribute(css(".end-sign"), "transform") == "translate(722.7 349.2)"
   expect tab.attribute(css(".tank-car"), "transform") == "translate(367.2 470.4)"
   expect tab.attribute(css(".tank-water"), "height") == "0"
   expect tab.attribute(css(".tank-rope"), "points")?.cut(' ').0 == "367.2,459.4"
