@@ -6,13 +6,36 @@ import ../rules/mountain { Site }
 import ../rules/plan { Plan, PostIndex }
 import ../rules/rig { Rig, Splash }
 import ../rules/track { Track }
-import ./area { Area }
+import ./area { Area, Grid, nearest_free }
 import ./drawing { Spot }
 import ./drops
 import ./sizes { Layout }
 
 // From any farther, a label would hardly seem to belong to its splash.
 const reach = 180.0
+
+// A label is tried at steps of about a quarter of its width and half of its height, out to its
+// reach on each side. The first of these grids is below the rails, and the second goes on above.
+const below_rails = Grid { columns: (-8, 8), rows: (-1, 8), column_width: 22.0, row_height: 13.0 }
+const above_rails = Grid { ..below_rails, rows: (-12, -2) }
+
+// The sign has the same steps. Its pole leads to the piano, so it may go far up into the sky, but
+// hardly down toward the car.
+const over_piano = Grid { ..below_rails, columns: (-12, 12), rows: (-36, 3) }
+
+// A mark is narrower, so its columns are too. It's tried first under its post, where the verdict
+// never reaches: from below the knob, and less than halfway to the next post. Then it's tried as
+// far as three posts to each side, and above them.
+const under_post = Grid { ..below_rails, columns: (-4, 4), rows: (3, 17), column_width: 11.0 }
+const around_post = Grid { ..under_post, columns: (-30, 30), rows: (-30, 17) }
+
+// This one begins in the top left corner, and has a place for every meter of the picture.
+const whole_picture = Grid {
+  columns: (0, drawing.width.to_int_clamped() / 10 - 1),
+  rows: (0, drawing.height.to_int_clamped() / 10 - 1),
+  column_width: 10.0,
+  row_height: 10.0,
+}
 
 // What a sign has to keep clear of. The figures are all that's neither a handle nor a strip.
 data Taken { handles: List<Area>, figures: List<Area>, strips: List<Area> }
@@ -59,14 +82,8 @@ pub fn place_sign(
   var taken = taken_by(plan, site, track, layout)
   taken.figures += labels.map(it => layout.label_at(it)) + cars
   wanted = cars[0].middle.plus(0.0, -54.0 - layout.sign_at(cars[0].middle).height / 2.0)
-  var spots = List<Area>()
-  for column in -12..=12 {
-    for row in -36..=3 {
-      spots.push(layout.sign_at(wanted.plus(F64(column) * 22.0, F64(row) * 13.0)))
-    }
-  }
-
-  sign = nearest_free(spots, wanted, taken.all()) else room_anywhere(layout.sign_at(wanted), taken)
+  tried = over_piano.around(layout.sign_at(wanted))
+  sign = nearest_free(tried, wanted, taken.all()) else room_anywhere(layout.sign_at(wanted), taken)
   sign.middle
 }
 
@@ -87,17 +104,9 @@ pub fn place_mark(post: PostIndex, ended: Attempt, labels: [Spot], layout: Layou
   var taken = taken_by(plan, site, track, layout)
   taken.figures += labels.map(it => layout.label_at(it)) + cars + [sign, height_label, gauges]
 
-  // It goes under its post if it can, where the verdict never reaches.
-  for (columns, first_row, last_row) in [(4, 3, 17), (30, -30, 17)] {
-    var spots = List<Area>()
-    for column in -columns..=columns {
-      for row in first_row..=last_row {
-        middle = top.plus(F64(column) * 11.0, F64(row) * 13.0)
-        spots.push(layout.mark_at(middle))
-      }
-    }
-
-    if nearest_free(spots, top, taken.all()) is some(found) { return found.middle }
+  for grid in [under_post, around_post] {
+    tried = grid.around(layout.mark_at(top))
+    if nearest_free(tried, top, taken.all()) is some(found) { return found.middle }
   }
 
   room_anywhere(layout.mark_at(top), taken).middle
@@ -142,50 +151,28 @@ fn strips(site: Site, layout: Layout) -> List<Area> {
 fn room_near(drop: Spot, taken: [Area], layout: Layout) -> Area? {
   for share in [0.5, 0.75, 1.0] {
     within = reach * max(1.0, layout.label_scale() * share)
-    for (top, bottom) in [(-1, 8), (-12, -2)] {
-      spots =
-        spots_in_rows(top, bottom, drop, layout).filter(it => it.middle.distance_to(drop) < within)
+    for grid in [below_rails, above_rails] {
+      scaled = Grid { ..grid, scale: layout.label_scale() }
+      tried =
+        scaled.around(layout.label_at(drop)).filter(it => it.middle.distance_to(drop) < within)
 
       // The rails rise to the right, so that side has more room.
-      if nearest_free(spots, drop.plus(50.0, 0.0), taken) is some(found) { return found }
+      if nearest_free(tried, drop.plus(50.0, 0.0), taken) is some(found) { return found }
     }
   }
 
   none
 }
 
-fn spots_in_rows(top: Int, bottom: Int, drop: Spot, layout: Layout) -> List<Area> {
-  scale = layout.label_scale()
-  var spots = List<Area>()
-  for column in -8..=8 {
-    for row in top..=bottom {
-      spots.push(layout.label_at(drop.plus(F64(column) * 22.0 * scale, F64(row) * 13.0 * scale)))
-    }
-  }
-
-  spots
-}
-
 // The nearest room in the whole picture. If there's none, a sign covers a strip, and as a last
 // resort anything but a handle.
 fn room_anywhere(wanted: Area, taken: Taken) -> Area {
   corner = Area { ..wanted, middle: Spot { x: wanted.width / 2.0, y: wanted.height / 2.0 } }
-  var spots = List<Area>()
-  for x in 0..drawing.width.to_int_clamped() by 10 {
-    for y in 0..drawing.height.to_int_clamped() by 10 {
-      spots.push(Area { ..corner, middle: corner.middle.plus(F64(x), F64(y)) })
-    }
-  }
-
+  tried = whole_picture.around(corner)
   for avoided in [taken.all(), taken.handles + taken.figures, taken.handles] {
-    if nearest_free(spots, wanted.middle, avoided) is some(found) { return found }
+    if nearest_free(tried, wanted.middle, avoided) is some(found) { return found }
   }
 
   // The track begins in the valley, so no handle can reach the top left corner.
   corner
-}
-
-fn nearest_free(spots: [Area], wanted: Spot, taken: [Area]) -> Area? {
-  free = spots.filter(spot => spot.is_in_picture() and not taken.any(it => it.overlaps(spot)))
-  free.min_by(it => it.middle.distance_to(wanted))
 }
