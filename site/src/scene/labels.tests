@@ -1,6 +1,9 @@
 import ../rules/helpers { crowded_plan, generated_plan }
 import ../rules/mountain { Mountain }
+import ../rules/plan { Plan }
 import ../rules/rig { Place, Trip }
+import ../rules/track { Track }
+import ./room { Taken }
 import ./sizes { WindowWidth, type_size }
 
 type Gap = Int where 1 <= it <= 12
@@ -11,10 +14,16 @@ fn evenly_spaced(on: Mountain, seed: u32, last: Place, gap: Gap) -> Plan {
   Plan { ..generated_plan(on, seed), liters: site.tank, trips }
 }
 
+// The labels of all the splashes that a plan's trips can make.
+fn labels_of(on: Mountain, plan: Plan, layout: Layout) -> Labels {
+  site = on.site()
+  place(rig.splashes(site.tank, plan.trips, 500), Room(plan, site, plan.track(site), layout))
+}
+
 fn expect_room(on: Mountain, crowded: Plan) {
   site = on.site()
   (track, splashes) = (crowded.track(site), rig.splashes(site.tank, crowded.trips, 500))
-  for i, middle in place(splashes, crowded, site, track, Layout {}) {
+  for i, middle in labels_of(on, crowded, Layout {}).middles {
     drop = drawing.spot(track.points[splashes[i].tank_at]).plus(0.0, 46.0)
     expect (middle.x - drop.x).hypot(middle.y - drop.y) < 180.0
 
@@ -50,6 +59,13 @@ fn handles_of(plan: Plan, track: Track) -> List<Area> {
     })
 }
 
+// The labels and then the sign, measured by the size of their type.
+fn signs_of(labels: [Spot], sign: Spot, layout: Layout) -> List<Area> {
+  size = F64(layout.type_size)
+  labels.map(middle => Area { middle, width: 4.8 * size, height: 1.4 * size })
+    + [Area { middle: sign, width: 4.9 * size, height: 1.7 * size }]
+}
+
 test "at any size, with strips or without, the labels and the sign find room and hide nothing" (
   on: Mountain,
   seed: u32,
@@ -58,18 +74,14 @@ test "at any size, with strips or without, the labels and the sign find room and
   has_strips: Bool,
 ) {
   set_time_limit(120s)
-  (site, layout) = (on.site(), Layout { type_size: type_size(width), has_strips })
+  layout = Layout { type_size: type_size(width), has_strips }
   plan = crowded_plan(on, seed, around)
-  track = plan.track(site)
-  middles = place(rig.splashes(site.tank, plan.trips, 500), plan, site, track, layout)
+  placed = labels_of(on, plan, layout)
 
   // The sign stays while the plan is changed, so it may be that of any other run.
   ran = if seed % 2 == 0 { plan } else { generated_plan(on, seed / 2) }
-  end_sign = place_sign(Attempt(ran, on), middles, plan, track, layout)
-  size = F64(layout.type_size)
-  signs = middles.map(middle => Area { middle, width: 4.8 * size, height: 1.4 * size })
-    + [Area { middle: end_sign, width: 4.9 * size, height: 1.7 * size }]
-  handles = handles_of(plan, track)
+  signs = signs_of(placed.middles, place_sign(Attempt(ran, on), placed.left), layout)
+  handles = handles_of(plan, plan.track(on.site()))
   for i, sign in signs {
     expect sign.is_in_picture() and not (handles + signs[..i]).any(it => it.overlaps(sign))
   }
@@ -83,17 +95,15 @@ test "at any size, a post's mark finds room near it, and hides no handle, label 
   has_strips: Bool,
 ) {
   set_time_limit(120s)
-  (site, layout) = (on.site(), Layout { type_size: type_size(width), has_strips })
+  layout = Layout { type_size: type_size(width), has_strips }
 
   // The trips crowd round that very post.
   ended = Attempt(crowded_plan(on, seed, 87 - 12 * post), on)
   (plan, track) = (ended.plan, ended.track)
-  middles = place(rig.splashes(site.tank, plan.trips, 500), plan, site, track, layout)
-  (size, side) = (F64(layout.type_size), layout.mark_size() + 3.0)
-  mark = Area { middle: place_mark(post, ended, middles, layout), width: side, height: side }
-  end_sign = place_sign(ended, middles, plan, track, layout)
-  signs = middles.map(middle => Area { middle, width: 4.8 * size, height: 1.4 * size })
-    + [Area { middle: end_sign, width: 4.9 * size, height: 1.7 * size }]
+  placed = labels_of(on, plan, layout)
+  (sign, side) = (place_sign(ended, placed.left), layout.mark_size() + 3.0)
+  mark = Area { middle: place_mark(post, ended, sign, placed.left), width: side, height: side }
+  signs = signs_of(placed.middles, sign, layout)
   expect mark.is_in_picture() and not (handles_of(plan, track) + signs).any(it => it.overlaps(mark))
   expect mark.middle.distance_to(drawing.post_top(post, plan.heights[post])) < 300.0
 }
@@ -101,7 +111,7 @@ test "at any size, a post's mark finds room near it, and hides no handle, label 
 test "on a phone, the labels of three trips in the valley stay near them" {
   (on, plan) = helpers.linked("staircase_66_96_191_223_274_327_355_1800_97_318_98_654_99_342")
   (track, layout) = (plan.track(on.site()), Layout { type_size: type_size(340), has_strips: true })
-  for middle in place(rig.splashes(1800, plan.trips, 500), plan, on.site(), track, layout) {
+  for middle in labels_of(on, plan, layout).middles {
     expect middle.distance_to(drawing.spot(track.points[10])) < 300.0
   }
 }
@@ -121,7 +131,7 @@ test "a sign covers a strip only if there's no room at all, then a figure, and n
     handles: [wall(900.0, 1200.0)],
   }
 
-  expect room_anywhere(wanted, taken).middle == Spot { x: expected_x, y: 300.0 }
+  expect taken.room_anywhere(wanted).middle == Spot { x: expected_x, y: 300.0 }
 }
 
 test "with the picture full, a sign of any size still finds room that's clear of every handle" (
@@ -133,7 +143,7 @@ test "with the picture full, a sign of any size still finds room that's clear of
   set_time_limit(120s)
   (plan, layout) = (crowded_plan(on, seed, around), Layout { type_size: type_size(width) })
   track = plan.track(on.site())
-  full = Taken { ..taken_by(plan, on.site(), track, layout), figures: [wall(0.0, 1200.0)] }
-  sign = room_anywhere(layout.sign_at(drops.place(track, plan.trips)[0]), full)
+  full = Taken { ..Room(plan, on.site(), track, layout).taken, figures: [wall(0.0, 1200.0)] }
+  sign = full.room_anywhere(layout.sign_at(drops.place(track, plan.trips)[0]))
   expect sign.is_in_picture() and not handles_of(plan, track).any(it => it.overlaps(sign))
 }

@@ -12,6 +12,7 @@ import ./handles
 import ./labels
 import ./post_strips
 import ./railway
+import ./room { Room }
 import ./scenery
 import ./signs
 import ./sizes { Layout }
@@ -33,7 +34,11 @@ pub view Scene() {
   live drop_middles = drops.place(@track, workshop.shown.trips)
   live layout = Layout { type_size: sizes.type_size(@window_width), has_strips: surveyor.is_on }
   live splashes = rig.splashes(workshop.shown.liters, workshop.shown.trips, @rig.piano_at)
-  live label_middles = labels.place(@splashes, workshop.shown, @site, @track, @layout)
+  live room = Room(workshop.shown, @site, @track, @layout)
+  live placed = labels.place(@splashes, @room)
+
+  // The run whose verdict is showing, and the middle of its sign.
+  live signed = playback.verdict.map(ended => (ended, labels.place_sign(ended, @placed.left)))
 
   <svg
     class="scene"
@@ -54,12 +59,8 @@ pub view Scene() {
     <scenery.Hotel site={@site} is_lit={playback.outcome == :delivered}/>
     <scenery.Foreground chosen={workshop.chosen}/>
     <signs.SpeedSign site={@site}/>
-    if playback.verdict is some(ended) {
-      <signs.EndSign
-        ended={ended}
-        middle={labels.place_sign(ended, @label_middles, workshop.shown, @track, @layout)}
-        scale={@layout.sign_scale()}
-      />
+    if @signed is some((ended, sign)) {
+      <signs.EndSign ended={ended} middle={sign} scale={@layout.sign_scale()}/>
     }
     <railway.Line site={@site} track={@track}/>
     <railway.Rope track={@track} rig={@rig}/>
@@ -70,11 +71,11 @@ pub view Scene() {
         is_struck={@rig.piano_at >= trip.step()}
       />
     }
-    if surveyor.named_post is some(index) and playback.verdict is some(ended) {
+    if surveyor.named_post is some(index) and @signed is some((ended, sign)) {
       <signs.PostMark
         index={index}
         height={ended.plan.heights[index]}
-        middle={labels.place_mark(index, ended, @label_middles, @layout)}
+        middle={labels.place_mark(index, ended, sign, @placed.left)}
         size={@layout.mark_size()}
       />
     }
@@ -88,7 +89,7 @@ pub view Scene() {
       <signs.Splash
         from={drawing.spot(@track.points[splash.tank_at])}
         liters={splash.liters}
-        label={@label_middles[i]}
+        label={@placed.middles[i]}
         type_size={@layout.type_size}
       />
     }

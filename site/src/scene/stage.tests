@@ -8,6 +8,7 @@ import ../rules/rig { Trip }
 import ./boxes { drawn }
 import ./drops
 import ./labels
+import ./room { Room }
 import ./sizes { Layout }
 
 with test_tabs
@@ -71,8 +72,8 @@ fn mark_box(on: Mountain, plan: Plan, post: PostIndex, window_width: Int) -> Bou
   layout = Layout { type_size: sizes.type_size(window_width), has_strips: true }
   (ended, size) = (Attempt(plan, on), layout.mark_size())
   splashes = rig.splashes(on.site().tank, plan.trips, 500)
-  taken = labels.place(splashes, plan, on.site(), ended.track, layout)
-  middle = labels.place_mark(post, ended, taken, layout)
+  left = labels.place(splashes, Room(plan, on.site(), ended.track, layout)).left
+  middle = labels.place_mark(post, ended, labels.place_sign(ended, left), left)
   BoundingBox { x: middle.x - size / 2.0, y: middle.y - size / 2.0, width: size, height: size }
 }
 
