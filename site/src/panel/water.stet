@@ -2,6 +2,7 @@
 import icons { Icon }
 import ../rules/control { Control }
 import ../rules/rig { Trip }
+import ../rules/words
 import ../state/surveyor
 import ../state/workshop
 import ./strips { Ranges, SliderStrip }
@@ -27,13 +28,7 @@ pub view TankControls() {
       >
         <Icon name={icons.minus}/>
       </button>
-      <Slider
-        id="load"
-        aria-label="Fill the tank"
-        control={:load}
-        amount={@liters}
-        on.slide={workshop.adjust(:fill(value))}
-      />
+      <Slider id="load" aria-label="Fill the tank" control={:load}/>
       <button
         class="icon small"
         aria-label="One liter more"
@@ -72,7 +67,7 @@ pub view TripControls() {
 
 view TripRow(index: Size, trip: Trip) {
   live name = "trip {index + 1}"
-  live distance = "{workshop.track.meters(trip.step()).to_fixed(1)} m"
+  live distance = words.setting_text(:trip_place(index), trip.place, workshop.track)
 
   <div class="trip-row" role="group" aria-label={@name}>
     <b>"{index + 1}"</b>
@@ -82,8 +77,6 @@ view TripRow(index: Size, trip: Trip) {
       aria-label="Place of {@name}"
       aria-valuetext={@distance}
       control={:trip_place(index)}
-      amount={trip.place}
-      on.slide={workshop.adjust(:move_trip(index, value))}
     />
     <span class="trip-distance">{@distance}</span>
     <Ranges id="place-{index}-ranges" control={:trip_place(index)}/>
@@ -95,13 +88,7 @@ view TripRow(index: Size, trip: Trip) {
       <Icon name={icons.trash_2}/>
     </button>
     <span>"dump"</span>
-    <Slider
-      id="size-{index}"
-      aria-label="Size of {@name}"
-      control={:trip_liters(index)}
-      amount={trip.liters}
-      on.slide={workshop.adjust(:set_trip(index, value))}
-    />
+    <Slider id="size-{index}" aria-label="Size of {@name}" control={:trip_liters(index)}/>
     <LitersField
       label="Liters for {@name}"
       liters={trip.liters}
@@ -113,7 +100,9 @@ view TripRow(index: Size, trip: Trip) {
 
 // A finger's drag leaves the focus where it was. So the slider takes it, and a number that was left
 // in a field is entered before the drag, and not over it.
-view Slider(id: HtmlName, control: Control, amount: Int, on.slide: Int, ...input) {
+view Slider(id: HtmlName, control: Control, ...input) {
+  live setting = control.setting_in(workshop.shown)
+
   // The tank travels from right to left, so the slider for a trip's place does too.
   <div class="slider" dir={if control is :trip_place(_) { "rtl" } else { "ltr" }}>
     <input
@@ -122,9 +111,9 @@ view Slider(id: HtmlName, control: Control, amount: Int, on.slide: Int, ...input
       aria-describedby={if surveyor.is_on { "{id}-ranges" } else { none }}
       min={control.low(workshop.site)}
       max={control.high(workshop.site)}
-      value={amount}
+      value={@setting}
       on.pointerdown={Window.focus(id)}
-      on.input={on.slide(value)}
+      on.input={workshop.adjust(control, value)}
       on.change={workshop.catch_up_and_finish_gesture()}
       // There's no change event if a drag ends where it began, though a key may have saved another
       // setting meanwhile. Nor is there a pointerup while a second button of the mouse is down.

@@ -1,6 +1,7 @@
 // The things that can be set in a plan, each by one whole number.
 import ./mountain { Site, post_count }
 import ./plan { Plan, PostIndex }
+import ./rig { first_place, last_place }
 
 // A new trip is set by its liters, and stands where "Add a trip" would put it.
 pub type Control = load | trip_liters(Size) | trip_place(Size) | new_trip | post(PostIndex)
@@ -33,7 +34,7 @@ pub fn Control.is_in_liters(self) -> Bool { self is :load | :trip_liters(_) | :n
 pub fn Control.low(self, site: Site) -> Int {
   match self {
     :load | :trip_liters(_) | :new_trip => 0
-    :trip_place(_) => 1
+    :trip_place(_) => first_place
     :post(i) => site.posts[i].low
   }
 }
@@ -41,7 +42,7 @@ pub fn Control.low(self, site: Site) -> Int {
 pub fn Control.high(self, site: Site) -> Int {
   match self {
     :load | :trip_liters(_) | :new_trip => site.tank
-    :trip_place(_) => 99
+    :trip_place(_) => last_place
     :post(i) => site.posts[i].high
   }
 }

@@ -2,7 +2,7 @@
 import json { Json }
 import ./curve
 import ./mountain { Height, Site, post_count }
-import ./rig { Liters, Place, Trip }
+import ./rig { Liters, Place, Trip, first_place, last_place }
 import ./run { Finite, Run }
 import ./track { Track }
 
@@ -58,7 +58,8 @@ pub fn Plan.apply(edit self, change: Change, site: Site) {
     :add_trip if @trips.size < site.most_trips => {
       @trips.push(Trip { place: free_place(@trips), liters: site.tank / 10 })
     }
-    :move_trip(i, place) if i < @trips.size => @trips[i].place = place.clamp(1, 99)
+    :move_trip(i, place) if i < @trips.size =>
+      @trips[i].place = place.clamp(first_place, last_place)
     :set_trip(i, liters) if i < @trips.size => @trips[i].liters = liters.clamp(0, site.tank)
     :remove_trip(i) if i < @trips.size => _ = @trips.remove(i)
     else => return

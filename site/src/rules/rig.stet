@@ -5,19 +5,26 @@ import ./track { Step, steps }
 
 pub type Liters = Int where 0 <= it <= 9_999
 
+// A trip never stands in a station.
+pub const first_place = 1
+pub const last_place = 99
+
 // How far down the line a trip stands, as a percentage of the track's length. So a trip is always
 // on the track, however that's reshaped.
-pub type Place = Int where 1 <= it <= 99
+pub type Place = Int where first_place <= it <= last_place
 
 // A lever beside the rails, which knocks water out of the tank as it passes.
 pub data Trip { place: Place, liters: Liters }
 pub Trip is Json
 
-// How many steps the cars have traveled when the tank strikes this trip.
+// How many steps the cars have traveled when the tank reaches this place.
+pub fn step_of(place: Place) -> Step { place * steps / 100 }
+
+// The step at which the tank strikes this trip.
 pub fn Trip.step(self) -> Step {
   claim result * 100 == @place * steps
 
-  @place * steps / 100
+  step_of(@place)
 }
 
 pub type Rig {

@@ -5,7 +5,7 @@ import ./mountain { Site }
 import ./plan { Plan }
 import ./proposal { Proposal }
 import ./pulls
-import ./rig { Trip }
+import ./rig
 import ./run { Outcome }
 import ./strip { Stretch, Strip }
 import ./sweep { Ending }
@@ -24,13 +24,19 @@ pub fn time(seconds: F64) -> Text {
 
 pub fn force(newtons: F64) -> Text { "{(newtons / 1000.0).to_fixed(2)} kN" }
 
-// A setting's figure and its unit, as its control shows them.
+// A setting's figure and its unit. They're apart, since a range gives its unit just once.
 fn measure(control: Control, setting: Int, track: Track) -> (Text, Text) {
   match control {
     :load | :trip_liters(_) | :new_trip => ("{setting}", "L")
-    :trip_place(_) => (track.meters(Trip { place: setting, liters: 0 }.step()).to_fixed(1), "m")
+    :trip_place(_) => (track.meters(rig.step_of(setting)).to_fixed(1), "m")
     :post(_) => (mountain.meters(setting).to_fixed(1), "m")
   }
+}
+
+// A setting as its control shows it, and as the foreman says it.
+pub fn setting_text(control: Control, setting: Int, track: Track) -> Text {
+  (figure, unit) = measure(control, setting, track)
+  "{figure} {unit}"
 }
 
 table setting_noun(control: Control) -> Str {
@@ -118,14 +124,14 @@ fn direction(control: Control, is_upward: Bool) -> Text {
 }
 
 fn figures(best: Proposal, changed: Plan, track: Track) -> Text {
-  (figure, unit) = measure(best.control, best.setting, track)
+  setting = setting_text(best.control, best.setting, track)
   match best.control {
-    :load | :trip_liters(_) => ": {figure} {unit}"
-    :trip_place(_) => ", to {figure} {unit}"
-    :post(_) => " to {figure} {unit}"
+    :load | :trip_liters(_) => ": {setting}"
+    :trip_place(_) => ", to {setting}"
+    :post(_) => " to {setting}"
     :new_trip => {
-      added = changed.trips.last() else panic("a trip has just been added")
-      " of {figure} {unit} after {meters(track.meters(added.step()))}"
+      place = Control.trip_place(changed.trips.size - 1)
+      " of {setting} after {setting_text(place, place.setting_in(changed), track)}"
     }
   }
 }

@@ -4,6 +4,7 @@ import ../rules/mountain { post_count }
 import ../rules/plan { PostIndex }
 import ../rules/rig { Trip }
 import ../rules/track { steps }
+import ../rules/words
 import ../state/probe
 import ../state/surveyor
 import ../state/workshop { Grip, Handle }
@@ -63,8 +64,8 @@ pub fn drag(event: PointerEvent) {
   grip = workshop.grip else return
   target = pointer_spot(event).plus(grip.offset_x, grip.offset_y)
   match grip.handle {
-    :post(i) => workshop.adjust(:move_post(i, drawing.decimeters_at(target)))
-    :trip(i) => workshop.adjust(:move_trip(i, place_at(target)))
+    :post(i) => workshop.adjust(:post(i), drawing.decimeters_at(target))
+    :trip(i) => workshop.adjust(:trip_place(i), place_at(target))
   }
 }
 
@@ -76,7 +77,7 @@ fn place_at(target: Spot) -> Int {
 pub view PostHandle(index: PostIndex) {
   live limits = workshop.site.posts[index]
   live height = workshop.shown.heights[index]
-  live label = "{mountain.meters(@height).to_fixed(1)} m"
+  live label = words.setting_text(:post(index), @height, workshop.track)
 
   <g
     class="handle post"

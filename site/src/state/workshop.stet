@@ -1,6 +1,7 @@
 // The mountain that's open, and the plan that's being made for it.
 import ../rules/attempt { Attempt }
 import ../rules/bench { Bench }
+import ../rules/control { Control }
 import ../rules/mountain { Mountain }
 import ../rules/plan { Change, Plan, PostIndex }
 import ../rules/proposal { Proposal }
@@ -96,10 +97,8 @@ pub fn grab(grip_taken: Grip) {
 }
 
 // Makes one of a gesture's many changes, which Undo will take back together.
-pub fn adjust(change: Change) {
-  var changed = @shown
-  changed.apply(change, @site)
-  @dragged = changed
+pub fn adjust(control: Control, setting: Int) {
+  @dragged = control.set(@shown, @site, setting)
   rewind_if_changed()
 }
 
@@ -117,10 +116,12 @@ pub fn cancel_drag() {
   @dragged = none
 }
 
+// Makes a change that has no gesture, as one step that can be undone.
 pub fn make(change: Change) {
   catch_up_and_finish_gesture()
-  adjust(change)
-  catch_up_and_finish_gesture()
+  var changed = copy @shown
+  changed.apply(change, @site)
+  change_bench(bench => bench.change_to(changed))
 }
 
 // Puts another whole plan on show, after finishing any gesture that's under way.
