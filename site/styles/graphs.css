@@ -34,8 +34,8 @@
 .plot .gate { fill: var(--good); opacity: 0.55; }
 .plot .gate-label { fill: var(--good); text-anchor: end; }
 .plot .cursor { stroke: var(--foreground); }
-.plot .ending path { stroke: var(--tone); stroke-width: 1.5; }
-.plot .ending text { fill: var(--tone); stroke: var(--sheet); stroke-width: 4; paint-order: stroke; font-weight: 700; }
+.plot .end-mark path { stroke: var(--tone); stroke-width: 1.5; }
+.plot .end-mark text { fill: var(--tone); stroke: var(--sheet); stroke-width: 4; paint-order: stroke; font-weight: 700; }
 .trip-mark path { fill: none; stroke: var(--water); stroke-dasharray: 3 2; }
 .trip-mark circle { fill: #166fb0; stroke: var(--sheet); }
 .plot .trip-mark text { fill: #fff; font-size: 14px; font-weight: 700; text-anchor: middle; }

@@ -27,10 +27,10 @@ test "a crash is graphed over the limit, and kept to compare with the next run" 
   expect read_line(tab, ".speed-graph", ".trace")[500].is_near(6.06, 0.02)
   expect tab.texts(css(".speed-graph .up")) == ["0", "5", "10", "15"]
   expect tab.attribute(css(".speed-graph .limit"), "y1") == "122.4"
-  expect tab.texts(css(".pull-graph .ending")) == ["hit the buffers"]
+  expect tab.texts(css(".pull-graph .end-mark")) == ["hit the buffers"]
 
   tab.click("One liter less")
-  expect read_line(tab, ".speed-graph", ".trace") == [] and tab.count(css(".ending")) == 0
+  expect read_line(tab, ".speed-graph", ".trace") == [] and tab.count(css(".end-mark")) == 0
   expect read_line(tab, ".speed-graph", "polyline.earlier")[500].is_near(6.06, 0.02)
 }
 
@@ -40,7 +40,7 @@ test "the lines stop where the piano stalled" {
   run_with(tab, 280)
   expect read_line(tab, ".pull-graph", ".water .trace").size == 482
   expect read_line(tab, ".speed-graph", ".trace")[481..] == [0.0]
-  expect tab.attribute(css(".pull-graph .ending.stalled"), "transform") == "translate(409.2 0)"
+  expect tab.attribute(css(".pull-graph .end-mark.stalled"), "transform") == "translate(409.2 0)"
 }
 
 test "the keys and the pointer read a graph, and show both cars at that moment" {
@@ -92,12 +92,12 @@ test "the numbers of close trips are apart, in the graph, and clear of how the r
   run_with(tab, 1152)
   for graph in [".pull-graph", ".speed-graph"] {
     expect tab.texts(css("{graph} .trip-mark text")).join("") == from_right
-    (plot, ending) =
-      (tab.bounding_box(css("{graph} .plot")), tab.bounding_box(css("{graph} .ending text")))
+    (plot, end_mark) =
+      (tab.bounding_box(css("{graph} .plot")), tab.bounding_box(css("{graph} .end-mark text")))
     badges = tab.bounding_boxes(css("{graph} .trip-mark circle"))
     for i, badge in badges {
       expect badges[..i].all(other => badge.x + badge.width <= other.x)
-        and not badge.overlaps(ending)
+        and not badge.overlaps(end_mark)
       expect plot.x <= badge.x and badge.x + badge.width <= plot.x + plot.width
     }
   }

@@ -38,7 +38,7 @@ pub view Plot(label: Str, scale: Scale, children: view()) {
     <Grid scale={scale}/>
     children()
     if playback.outcome is some(outcome) {
-      <Ending outcome={outcome} x={axes.x(workshop.frame.rig.piano_at)}/>
+      <EndMark outcome={outcome} x={axes.x(workshop.frame.rig.piano_at)}/>
     }
     if probe.step is some(step) {
       <path class="cursor" d="M{axes.x(step)} {axes.top}V{axes.bottom}"/>
@@ -85,23 +85,23 @@ view TripMarks() {
   }
 }
 
-table ending_text(outcome: Outcome) -> Str {
+table end_mark_text(outcome: Outcome) -> Str {
   :delivered => "delivered"
   :stalled   => "stalled"
   :crashed   => "hit the buffers"
 }
 
-view Ending(outcome: Outcome, x: F64) {
+view EndMark(outcome: Outcome, x: F64) {
   live is_on_left = x < axes.width / 2.0
 
-  <g class="ending {outcome.name}" transform="translate({x.to_fixed(1)} 0)">
+  <g class="end-mark {outcome.name}" transform="translate({x.to_fixed(1)} 0)">
     <path d="M0 2V{axes.bottom}"/>
     <text
       x={if @is_on_left { 6 } else { -6 }}
       y="11"
       text-anchor={if @is_on_left { "start" } else { "end" }}
     >
-      {ending_text(outcome)}
+      {end_mark_text(outcome)}
     </text>
   </g>
 }

@@ -16,13 +16,18 @@ pub data Post { low: Height, start: Height, high: Height } where low <= start <=
 // The most that a delivery can use of each, and still earn its star.
 pub data Goals { liters: Int, seconds: Int, francs: Int }
 
+// The piano that a hotel has ordered. Each one is drawn as an upright or as a grand.
+pub data Piano { name: Text, shape: PianoShape }
+
+pub type PianoShape = upright | grand
+
 pub data Site {
   title: Text,
   brief: Text,
   // The ground's height under each station and each post, and halfway between them.
   ground: [Height; 17],
   posts: [Post; post_count],
-  piano: Text,
+  piano: Piano,
   order: Order,
   tank: Liters,
   most_trips: Size,
@@ -66,7 +71,7 @@ const meadow = Site {
     post(-10, 37, 110), post(10, 75, 150), post(40, 113, 190), post(80, 150, 230),
     post(120, 188, 270), post(160, 225, 300), post(190, 262, 320),
   ],
-  piano: "cottage upright",
+  piano: Piano { name: "cottage upright", shape: :upright },
   order: Order { piano_kg: 200, speed_limit: 350 },
   tank: 500,
   most_trips: 1,
@@ -81,7 +86,7 @@ const lake = Site {
     post(5, 12, 80), post(10, 28, 100), post(0, 52, 140), post(30, 88, 190),
     post(80, 144, 240), post(150, 218, 300), post(240, 302, 360),
   ],
-  piano: "parlor upright",
+  piano: Piano { name: "parlor upright", shape: :upright },
   order: Order { piano_kg: 280, speed_limit: 300 },
   tank: 700,
   most_trips: 1,
@@ -96,7 +101,7 @@ const gorge = Site {
     post(10, 54, 110), post(45, 98, 160), post(40, 138, 200), post(40, 180, 230),
     post(110, 226, 280), post(210, 272, 320), post(270, 319, 360),
   ],
-  piano: "baby grand",
+  piano: Piano { name: "baby grand", shape: :grand },
   order: Order { piano_kg: 360, speed_limit: 250 },
   tank: 1500,
   most_trips: 2,
@@ -111,7 +116,7 @@ const whaleback = Site {
     post(10, 60, 110), post(65, 117, 170), post(115, 169, 220), post(160, 214, 270),
     post(200, 252, 300), post(235, 285, 330), post(270, 314, 350),
   ],
-  piano: "player piano",
+  piano: Piano { name: "player piano", shape: :upright },
   order: Order { piano_kg: 340, speed_limit: 300 },
   tank: 2400,
   most_trips: 2,
@@ -126,7 +131,7 @@ const knuckle = Site {
     post(20, 32, 90), post(130, 130, 180), post(168, 168, 220), post(120, 186, 250),
     post(150, 234, 290), post(190, 286, 340), post(260, 335, 380),
   ],
-  piano: "salon grand",
+  piano: Piano { name: "salon grand", shape: :grand },
   order: Order { piano_kg: 420, speed_limit: 250 },
   tank: 800,
   most_trips: 2,
@@ -141,7 +146,7 @@ const staircase = Site {
     post(45, 78, 120), post(70, 98, 160), post(160, 196, 240), post(185, 218, 280),
     post(270, 306, 350), post(295, 326, 380), post(355, 388, 420),
   ],
-  piano: "concert grand",
+  piano: Piano { name: "concert grand", shape: :grand },
   order: Order { piano_kg: 550, speed_limit: 200 },
   tank: 1800,
   most_trips: 3,

@@ -68,6 +68,8 @@ pub fn Plan.apply(edit self, change: Change, site: Site) {
 
 // A place where a new trip won't hide one that's already there.
 fn free_place(trips: [Trip]) -> Place {
+  // A trip can be near only one of these, so it takes three to block them all. No mountain allows
+  // a fourth, so the last resort of 90 is never reached.
   places: List<Place> = [50, 75, 25]
   places.first_where(place => trips.all(trip => (Int(trip.place) - place).abs() > 8)) else 90
 }

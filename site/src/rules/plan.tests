@@ -49,6 +49,16 @@ test "new trips stand apart, and the right one is removed" {
   expect changed.trips.map(trip => Int(trip.place)) == [50, 25]
 }
 
+test "no mountain allows so many trips that a new one needs the last resort" {
+  expect Mountain.all.all(on => on.site().most_trips <= 3)
+  for one in 1..=99 {
+    for other in 1..=99 {
+      trips = [Trip { place: one, liters: 0 }, Trip { place: other, liters: 0 }]
+      expect free_place(trips) is 25 | 50 | 75
+    }
+  }
+}
+
 test "a square meter of trestle costs 4 francs, and one of cutting 10" {
   flat = Site { ..Mountain.meadow.site(), ground: [0; 17] }
 

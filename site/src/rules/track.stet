@@ -7,8 +7,8 @@ pub const steps = 500
 // How far it is from the valley station to the summit, in meters on the map.
 pub const width = 88.0
 
-// The curve is measured along this many straight pieces.
-const survey_pieces = 1600
+// The curve is measured along this many straight pieces, whose corners lie on it.
+const straight_pieces = 1600
 
 // A place on the track. The valley station is 0, and the summit platform is `steps`.
 pub type Step = Int where 0 <= it <= steps
@@ -21,28 +21,28 @@ pub type Track { pub readonly points: List<Point>, pub readonly length: F64 }
 
 // Lays a track through heights that are evenly spaced from the valley to the summit.
 pub fn Track.new(heights: [F64]) -> Track {
-  survey = List.filled_by(survey_pieces + 1, i => {
-    share = F64(i) / F64(survey_pieces)
+  corners = List.filled_by(straight_pieces + 1, i => {
+    share = F64(i) / F64(straight_pieces)
     Point { x: share * width, y: curve.height_at(heights, share) }
   })
 
   var distances: List<F64> = [0.0]
-  for i in 0..survey_pieces {
-    distances.push(distances[i] + survey[i].distance_to(survey[i + 1]))
+  for i in 0..straight_pieces {
+    distances.push(distances[i] + corners[i].distance_to(corners[i + 1]))
   }
 
-  length = distances[survey_pieces]
+  length = distances[straight_pieces]
   points = List.filled_by(steps + 1, step => {
-    point_along(survey, distances, length * F64(step) / F64(steps))
+    point_along(corners, distances, length * F64(step) / F64(steps))
   })
 
   Track { points, length }
 }
 
-fn point_along(survey: [Point], distances: [F64], distance: F64) -> Point {
-  after = distances.partition_point(it => it < distance).clamp(1, survey_pieces)
+fn point_along(corners: [Point], distances: [F64], distance: F64) -> Point {
+  after = distances.partition_point(it => it < distance).clamp(1, straight_pieces)
   share = (distance - distances[after - 1]) / (distances[after] - distances[after - 1])
-  survey[after - 1].toward(survey[after], share)
+  corners[after - 1].toward(corners[after], share)
 }
 
 // How long this many steps are.

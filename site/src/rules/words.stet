@@ -92,7 +92,10 @@ fn stall_cause(tried: Attempt, site: Site) -> Text {
 }
 
 fn compare_pulls(piano: Str, tank: Str) -> Text {
-  if piano == tank or (piano, tank) == ("0.00 kN", "-0.00 kN") {
+  // A pull that's just below zero keeps its sign as it's rounded, but is the same figure as one
+  // just above. Only the tank's can be that one, since it's never the stronger at a stall.
+  are_both_zero = (piano, tank) == ("0.00 kN", "-0.00 kN")
+  if piano == tank or are_both_zero {
     return "There the pulls are too evenly matched, at {piano} each."
   }
 

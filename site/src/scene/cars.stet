@@ -1,4 +1,5 @@
 // The two cars. Each has a wedge of a chassis, which keeps its load level on any slope.
+import ../rules/mountain { PianoShape }
 import ../rules/rig { Rig }
 import ../rules/track { Step, Track }
 import ./drawing { Spot }
@@ -34,10 +35,10 @@ pub view TankCar(track: Track, rig: Rig, capacity: Int) {
   </Car>
 }
 
-pub view PianoCar(track: Track, rig: Rig, is_grand: Bool) {
+pub view PianoCar(track: Track, rig: Rig, shape: PianoShape) {
   <Car class="car piano-car" track={track} step={rig.piano_at}>
     <g class="piano">
-      if is_grand {
+      if shape == :grand {
         <path class="lacquer" d="M-25-25h48q5 0 5 5v7h-6l-1 13h-3l-1-13h-31l-1 13h-3l-1-13h-6z"/>
         <path class="lacquer" d="M-14-26l37-21 2 3-9 5 3 14h-2l-3-13z"/>
         <path class="ivory" d="M-24-22h24v6h-24z"/>

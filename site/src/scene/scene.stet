@@ -105,9 +105,5 @@ pub view Scene() {
 
 view Cars(rig: Rig) {
   <cars.TankCar track={workshop.track} rig={rig} capacity={workshop.site.tank}/>
-  <cars.PianoCar
-    track={workshop.track}
-    rig={rig}
-    is_grand={workshop.site.piano.ends_with("grand")}
-  />
+  <cars.PianoCar track={workshop.track} rig={rig} shape={workshop.site.piano.shape}/>
 }

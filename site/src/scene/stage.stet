@@ -21,7 +21,7 @@ pub view Stage() {
           <hgroup class="brief">
             <h2>{workshop.site.title}</h2>
             <p>
-              "The hotel has ordered a {workshop.site.order.piano_kg} kg {workshop.site.piano}. {workshop.site.brief}"
+              "The hotel has ordered a {workshop.site.order.piano_kg} kg {workshop.site.piano.name}. {workshop.site.brief}"
             </p>
           </hgroup>
         }

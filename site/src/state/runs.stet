@@ -8,7 +8,7 @@ pub data Logged { number: Int, tried: Attempt }
 
 var by_mountain = Map<Mountain, List<Logged>>()
 
-pub fn made_on(site: Mountain) -> List<Logged> { @by_mountain.get(site) else [] }
+pub fn made_on(on: Mountain) -> List<Logged> { @by_mountain.get(on) else [] }
 
 pub fn add(tried: Attempt) {
   var logged = made_on(tried.on)
