@@ -1,7 +1,30 @@
 import test_tabs { css, open_tab, wait }
-import ./helpers { open_mountain, run_with }
+import ./helpers {
+  open_mountain, post_height, remedy, run_for_foreman, run_to_end, run_with, stars_on_record,
+  verdict,
+}
 
 with test_tabs
+
+test "a first piano is delivered just as README.md shows" {
+  set_time_limit(120s)
+  tab = open_tab("/")
+  expect tab.has_text(css(".panel"), "Reach the platform below 3.50 m/s.")
+  run_for_foreman(tab)
+  expect verdict(tab) + remedy(tab) == ["The cars never moved", "Load more water. That delivers."]
+
+  // Pressing the button is all that enters the number.
+  expect tab.value("Liters in the tank") == "200"
+  tab.type("Liters in the tank", "300")
+  run_to_end(tab)
+  expect verdict(tab) == ["Delivered at 2.88 m/s"] and stars_on_record(tab) == 2
+  expect tab.texts(css(".goals .over span")) == ["Arrive within 30 s"]
+
+  for post in 1..=7 { tab.press_in("Post {post}", "shift+down") }
+  expect post_height(tab, 4) == "14.0 m"
+  run_to_end(tab)
+  expect stars_on_record(tab) == 3
+}
 
 test "the sound stays off once it's turned off" {
   tab = open_tab("/")
