@@ -4,7 +4,7 @@ In this browser puzzle, a mountain hotel has ordered a piano, and your railway h
 
 ## Start the game
 
-You need Stet, and Node 22.15 or later. Run this in the project's folder, and open http://127.0.0.1:8080.
+With Stet and Node 22.15 or later, run this in the project's folder, and open http://127.0.0.1:8080.
 
     stet run --watch
 
@@ -15,8 +15,8 @@ Stet's pages are experimental, and this one has been tried only in Chromium.
 The game opens on Cowbell Meadow, where the piano has to arrive below 3.50 m/s.
 
 1. Press "Release the brake". The verdict is "The cars never moved", and the foreman says "Load more water. That delivers."
-2. Under Water, change 200 L to 300 L, and release the brake again. The verdict is "Delivered at 2.88 m/s". That earns the stars for water and cost, but it's too slow for the third.
-3. Lower each of the seven white posts by 1 m. You can drag a post, or Tab to it and press Shift+Down. Release the brake once more, and you have all three stars.
+2. Under Water, change 200 L to 300 L, and release the brake again. The verdict is "Delivered at 2.88 m/s". That earns two stars, but it's too slow for the third.
+3. Lower each of the seven white posts by 1 m: drag it, or Tab to it and press Shift+Down. Release the brake once more for all three stars.
 
 There are six mountains, and on later ones you'll want trips, which dump water as the tank passes. The graphs show both pulls, the speed and where the run ended, and the piano plays a tune as fast as it travels. If you're stuck, switch on Survey, or ask the foreman. His hints are for a mountain's first track, so press "Start over" before you follow one.
 
@@ -48,7 +48,7 @@ There are six mountains, and on later ones you'll want trips, which dump water a
 ### The survey
 
 - The survey is off at first, and costs no stars. While it's on, the load, each trip's liters and place, and each post's height have a strip, which shows whether each setting would stall, deliver or crash if that alone changed.
-- Delivering ranges are listed exactly, lowest first, under each slider, and under the picture for the post that's held or focused. A narrow one is drawn a few pixels wide, so that it can be seen.
+- Delivering ranges are listed exactly, lowest first, under each slider, and under the picture for the post that's held or focused. Even a narrow one is drawn a few pixels wide.
 - The survey follows the plan on show within three seconds. Meanwhile it says so, and shows only the strip of the control that you're moving, which is just as true of the new plan.
 - Its code is fetched when it's first needed. If that fails, the page says that it's waiting for the network, and tries again.
 
@@ -64,7 +64,7 @@ There are six mountains, and on later ones you'll want trips, which dump water a
 ### The picture and the graphs
 
 - Every trip has its own drop, whole and inside the picture, and its number on both graphs. Those of close trips stand side by side, each with a line to its true place. Trips at one place make one splash, which is labeled with all that they dumped.
-- While a proposal names a post, a yellow square with its number is on a line to its knob, which turns yellow too. This mark shows with the survey on or off, and stands under the post if there's room.
+- While a proposal names a post, its knob turns yellow, and a line leads to it from its number in a yellow square. This mark shows with the survey on or off, under the post if there's room.
 - The splashes' labels, the sign at the end of a run and a post's mark keep clear of the handles, the strips and each other. One with no room in its usual place takes the nearest in the whole picture. If there's none, it may cover a strip, and as a last resort anything but a handle.
 - On a phone, from 280 pixels wide, those three have type of at least 10 pixels. In some wider windows it's a little smaller.
 - In forced colors, the open mountain's tab has the theme's highlight, and each mark in a graph's key looks like its line, which keeps its own color.
@@ -74,8 +74,8 @@ There are six mountains, and on later ones you'll want trips, which dump water a
 - Pressing a drop takes that trip, and a drag moves it as far across as the pointer goes.
 - An up or down swipe on the picture scrolls the page, unless it takes a post or a drop. While one of those is held, no finger scrolls.
 - Letting go of a slider is a change that Undo takes back, wherever it began and whatever was pressed meanwhile. Escape, or an interrupted touch, takes any drag back, and a slider that's still held begins a new one if it's moved again.
-- Pointing at a graph shows where both cars are at that moment, in the picture and the graphs. Holding a post or a drop shows the same, as the piano passes that post or the tank strikes that trip.
-- Reaching a post by Tab, or moving it by an arrow key, shows that too, until the focus leaves, the brake is released or the mountain changes. Pointing or holding wins while it lasts.
+- Pointing at a graph shows both cars at that moment, in the picture and the graphs. So does holding a post, as the piano passes it, or a drop, as the tank strikes it.
+- Reaching a post by Tab, or moving it by an arrow key, shows the same as holding it, until the focus leaves, the brake is released or the mountain changes. Pointing or holding wins while it lasts.
 - R releases the brake. On a post or a graph, an arrow key moves one notch, or ten with Shift. With Alt, Ctrl or Meta it's left to the browser. The sliders follow the browser's own rules for keys.
 
 ### Undo, links and what's saved
@@ -104,7 +104,7 @@ These hold for every track, load and set of trips. No proof covers what the page
 **Your plans and your bests**
 
 - Only a run of your own saved plan can become your best. That every such run is considered is only tested.
-- A delivery that's considered becomes that mountain's best, with its own plan and stars, unless the best has more stars. It reads back the same, without a panic. No other best changes, so no run takes away a delivery or a star.
+- A delivery that's considered becomes that mountain's best, with its own plan and stars, unless the best has more. It reads back the same, without a panic. No other best changes, so no run takes away a delivery or a star.
 - A saved best counts exactly when its plan can be built and delivers, and then for the stars that this plan earns.
 - Showing a friend's railway leaves your own plan as it was, until you change theirs. That a link is opened this way, that your own plan is the one saved, and what Undo brings back, are only tested.
 - A mountain's first plan is within its limits, and so is any plan that's read from a link. Every change to a post, the tank or a trip keeps it so. A control that's set within its limits gets just that setting. That nothing else changes is only tested.
@@ -112,7 +112,7 @@ These hold for every track, load and set of trips. No proof covers what the page
 
 **The survey and the foreman**
 
-- Every control has a strip, which says just what a run would do at each setting, with no setting left out and no range cut in two. A strip from an earlier plan is used only if it's just as true of the new one.
+- Every control has a strip, which says just what a run would do at every setting, with no range cut in two. A strip from an earlier plan is used only if it's just as true of the new one.
 - A proposal is within the mountain's limits, ends just as its figures say, and beats the run. No change that the foreman tries beats it, and he has none only if nothing beats the run.
 - Liters are rounded just as the rule above says, which never changes the control, the direction or the outcome.
 - Runs are ranked and ties are settled as above, for any list of controls. That he lists them in that order, and rounds and proposes the tie's winner, is only tested.
@@ -129,9 +129,9 @@ Nothing else is proved. These are the main tests.
 
 - The motion is compared with cases worked by hand, and with an exact energy balance on generated plans that deliver, stall and crash on all six mountains. On those, the two cars' distances agree to a millimeter. On far rougher tracks, each step's length is right to within 0.5%. No generated track lifts a piano with only its own weight in water.
 - Every mountain begins unsolved and has a three-star plan. Every hint delivers its piano, and the example above goes as shown.
-- The strips and proposals are compared with a plain model that makes each change and runs it. That surveying changes nothing, and what "Try it" does, are tested on the page.
-- The page's figures are read back, and compared with ones that were worked out separately. Its tests use the mouse, touch and keys, two tabs at once, and forged, damaged or full storage. After every event they check that the plan fits its mountain, that your own plans are the ones saved, that the cars aren't on another plan's run, and that the verdict isn't another mountain's.
-- What hides what is measured on crowded plans, at a desk's width and a phone's. That includes the marked speed, which no label hides, and the verdict and the gauges, which hide no drop or mark. The last resorts for a sign with no room are tested on made-up crowds, since no plan is known to fill the picture.
+- The strips and proposals are compared with a plain model that makes each change and runs it. That surveying changes nothing is tested on the page, as is "Try it".
+- The page's figures are compared with ones that were worked out separately. Its tests use the mouse, touch and keys, two tabs at once, and forged, damaged or full storage. After every event they check that the plan fits its mountain, that your own plans are the ones saved, that the cars aren't on another plan's run, and that the verdict isn't another mountain's.
+- The picture is measured on crowded plans, at a desk's width and a phone's. No label hides the marked speed, and neither the verdict nor the gauges hide a drop or a mark. A sign's last resorts are tested on made-up crowds, since no plan is known to fill the picture.
 - The scripts in test/ drive Chromium, to try forced colors and a refused clipboard.
 
 The page passes over a plan from a link or from storage that breaks its mountain's limits. For a saved plan that's only tested, as is accepting a good one from either. Every run also checks those limits, and that each speed, time and cost is finite. Only a bug could fail there, so that panics, and it isn't proved that it never does.
