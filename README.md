@@ -58,7 +58,7 @@ There are six mountains, and on later ones you'll want trips, which dump water a
 - After a stall or a crash he proposes the best single change, or says that none helps. He tries every setting of every control and, if the mountain allows one, a new trip of every size. A proposal shows only while the plan on show is the one that ran.
 - A delivery beats a crash, which beats a stall. Deliveries are all equal. The slower crash wins, by its speed as shown, and the stall with more steps.
 - A tie goes to the earlier control: the load, each trip's liters and then its place, the new trip, and then the posts. Within a control it goes to the setting nearest the present one, which for a new trip is 0 L, and then to the lower.
-- He rounds liters that deliver to a multiple of 10 L: up if he's asking for more or for a new trip, and down if for less. If that figure wouldn't deliver or fit the tank, he keeps the exact one. Nothing else is rounded to 10.
+- He rounds liters that deliver to the next multiple of 10 L, unless they're one already: up if he's asking for more or for a new trip, and down if for less. If that figure wouldn't deliver or fit the tank, he keeps the exact one. Nothing else is rounded to 10.
 - With the survey off, he gives only the control, the direction and the outcome. With it on, he adds the setting and its speed or distance. "Try it" then sets just that figure, and one Undo takes it back.
 
 ### The picture and the graphs
@@ -73,7 +73,7 @@ There are six mountains, and on later ones you'll want trips, which dump water a
 
 - Pressing a drop takes that trip, and a drag moves it as far across as the pointer goes.
 - An up or down swipe on the picture scrolls the page, unless it takes a post or a drop. While one of those is held, no finger scrolls.
-- Letting go of a slider is a change that Undo takes back, wherever it began and whatever was pressed meanwhile. Escape, or an interrupted touch, takes any drag back, and a slider that's still held begins a new one if it's moved again.
+- Letting go of a slider saves what it shows, as a change that Undo takes back, wherever it began and whatever was pressed meanwhile. Escape, or an interrupted touch, takes any drag back, and a slider that's still held begins a new one if it's moved again.
 - Pointing at a graph shows both cars at that moment, in the picture and the graphs. So does holding a post, as the piano passes it, or a drop, as the tank strikes it.
 - Reaching a post by Tab, or moving it by an arrow key, shows the same as holding it, until the focus leaves, the brake is released or the mountain changes. Pointing or holding wins while it lasts.
 - R releases the brake. On a post or a graph, an arrow key moves one notch, or ten with Shift. With Alt, Ctrl or Meta it's left to the browser. The sliders follow the browser's own rules for keys.
